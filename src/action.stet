@@ -1,0 +1,78 @@
+// What a wrestler is doing and what he'll do next. This is the timing of moves, and nothing else.
+
+// The rules advance in ticks, and every length of time in them is a number of ticks.
+pub const tick = 20ms
+
+pub table Move | windup: Size | active: Size | recovery: Size {
+  shove        | 16           | 5            | 18
+  pull         | 13           | 5            | 18
+  brace        | 4            | 22           | 10
+  sidestep     | 6            | 15           | 18
+}
+
+pub type Stance = ready | windup(Move) | active(Move) | recovery(Move)
+
+// How many ticks a stance lasts. A wrestler who's ready is free again at every tick.
+pub fn Stance.length(self) -> Size {
+  match self {
+    :ready => 1
+    :windup(move) => move.windup
+    :active(move) => move.active
+    :recovery(move) => move.recovery
+  }
+}
+
+pub type Action {
+  pub readonly stance: Stance = :ready,
+  // How many ticks the stance has lasted.
+  pub readonly age: Size = 0,
+  // There's room for one move, so that mashing or holding a key can't build a backlog.
+  pub readonly queued: Move? = none,
+}
+  claim @age < @stance.length()
+  // A tap never waits while the wrestler is free to act on it.
+  claim if @stance is :ready { @queued is none }
+
+pub fn Action.new() -> Action { Action {} }
+
+// Starts the move if the wrestler is free, and otherwise makes it the one that goes next.
+pub fn Action.tapped(self, move: Move) -> Action {
+  claim if @stance is :ready {
+    result.stance == :windup(move) and result.age == 0 and result.queued is none
+  } else {
+    result.stance == @stance and result.age == @age and result.queued == some(move)
+  }
+
+  if @stance is :ready { Action { stance: :windup(move) } } else { Action { ..self, queued: move } }
+}
+
+// The action one tick later.
+pub fn Action.advanced(self) -> Action {
+  // Time never cuts a stance short.
+  claim if @age + 1 < @stance.length() { result.stance == @stance and result.age == @age + 1 }
+
+  // A queued move waits until it starts, and is then used up. No other move starts.
+  claim result.queued == @queued or (@queued is some(move) and result.starts(move))
+  claim every move: Move {
+    if result.starts(move) { @queued == some(move) and result.queued is none }
+  }
+
+  // A move takes effect only after its whole windup, and leads only to its recovery.
+  claim every move: Move {
+    if result.stance == :active(move) and @stance != :active(move) {
+      @stance == :windup(move) and @age + 1 == move.windup
+    }
+  }
+
+  claim if @stance is :active(move) { result.stance == @stance or result.stance == :recovery(move) }
+
+  if @age + 1 < @stance.length() { return Action { ..self, age: @age + 1 } }
+
+  match @stance {
+    :windup(move) => Action { stance: :active(move), queued: @queued }
+    :active(move) => Action { stance: :recovery(move), queued: @queued }
+    :ready | :recovery(_) => if @queued is some(move) { Action {}.tapped(move) } else { Action {} }
+  }
+}
+
+pub spec fn Action.starts(self, move: Move) -> Bool { @stance == :windup(move) and @age == 0 }

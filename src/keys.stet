@@ -1,0 +1,49 @@
+// Which key makes which move. Forward shoves and back pulls, whichever way the wrestler faces.
+import extra/tui { Key }
+import ./action { Move }
+import ./side { Side }
+
+pub data Tap { side: Side, move: Move }
+
+pub table letter(side: Side, move: Move) -> Char {
+  :red  | :shove    => 'W'
+  :red  | :pull     => 'S'
+  :red  | :brace    => 'A'
+  :red  | :sidestep => 'D'
+  :blue | :shove    => 'I'
+  :blue | :pull     => 'K'
+  :blue | :brace    => 'J'
+  :blue | :sidestep => 'L'
+}
+
+// Blue may use these in place of the letters, for more elbow room.
+table arrow(move: Move) -> Key {
+  :shove    => :up
+  :pull     => :down
+  :brace    => :left
+  :sidestep => :right
+}
+
+// Letters count in either case, since Red is bound to hit Caps Lock.
+pub fn tap_for(key: Key) -> Tap? {
+  for move in Move.all {
+    if key == arrow(move) { return Tap { side: :blue, move } }
+    for side in Side.all {
+      if key is :char(typed) and typed.lower_ascii() == letter(side, move).lower_ascii() {
+        return Tap { side, move }
+      }
+    }
+  }
+
+  none
+}
+
+test "each move of each player has a letter of its own" {
+  side = each(Side.all)
+  move = each(Move.all)
+  expect tap_for(:char(letter(side, move))) == Tap { side, move }
+  expect tap_for(:char(letter(side, move).lower_ascii())) == Tap { side, move }
+}
+
+expect tap_for(:up) == Tap { side: :blue, move: :shove }
+expect tap_for(:char('x')) is none
