@@ -10,7 +10,18 @@ pub table Move | windup: Size | active: Size | recovery: Size {
   sidestep     | 6            | 15           | 18
 }
 
-pub type Stance = ready | windup(Move) | active(Move) | recovery(Move)
+pub const charge_ticks = 10
+pub const rebound_ticks = 28
+
+pub type Stance =
+  | ready
+  | windup(Move)
+  | active(Move)
+  | recovery(Move)
+  // The opening charge.
+  | charge
+  // Helpless after running into something solid.
+  | rebound
 
 // How many ticks a stance lasts. A wrestler who's ready is free again at every tick.
 pub fn Stance.length(self) -> Size {
@@ -19,6 +30,8 @@ pub fn Stance.length(self) -> Size {
     :windup(move) => move.windup
     :active(move) => move.active
     :recovery(move) => move.recovery
+    :charge => charge_ticks
+    :rebound => rebound_ticks
   }
 }
 
@@ -34,6 +47,8 @@ pub type Action {
   claim if @stance is :ready { @queued is none }
 
 pub fn Action.new() -> Action { Action {} }
+
+pub fn Action.charge() -> Action { Action { stance: :charge } }
 
 // Starts the move if the wrestler is free, and otherwise makes it the one that goes next.
 pub fn Action.tapped(self, move: Move) -> Action {
@@ -71,7 +86,10 @@ pub fn Action.advanced(self) -> Action {
   match @stance {
     :windup(move) => Action { stance: :active(move), queued: @queued }
     :active(move) => Action { stance: :recovery(move), queued: @queued }
-    :ready | :recovery(_) => if @queued is some(move) { Action {}.tapped(move) } else { Action {} }
+    :charge => Action { stance: :rebound, queued: @queued }
+    :ready | :recovery(_) | :rebound => {
+      if @queued is some(move) { Action {}.tapped(move) } else { Action {} }
+    }
   }
 }
 

@@ -3,6 +3,7 @@
 // Returns the text on the screen after these keys are typed.
 fn screen_after(typed: Str) -> Text {
   var app = App {}, session = ui.Session.new((80, 24))
+  for _ in 0..50 { app.bout = app.bout.stepped() }
   session.send_keys(typed, uses_alt: false)
   frame = session.render((edit provider) => with ui.View = edit provider { show(edit app) })
   frame.text()

@@ -1,0 +1,79 @@
+// One wrestler's body: where he stands, and how he leans.
+//
+// Everything is measured in the direction of his opponent, so nothing here knows left from right.
+// Distances are in millimetres.
+import ./action { Action }
+
+pub const ring_radius = 2275
+
+// The distance between two wrestlers' centres when they stand chest to chest.
+pub const contact_gap = 900
+
+// A wrestler falls when he leans this far, either way.
+pub const falling_lean = 1000
+
+const starting_position = -1050
+const charge_speed = 60
+const walk_speed = 14
+const top_speed = 100
+
+// A brace leans into the shove that it expects, which is what leaves it open to a pull.
+const braced_lean = 300
+
+pub data Wrestler {
+  // 0 is the middle of the ring, and the straw behind him is at -ring_radius.
+  position: Int = starting_position,
+  lean: Int = 0,
+  // The distance and the lean that blows have given him, and that he has yet to go through.
+  slide: Int = 0,
+  sway: Int = 0,
+  action: Action = Action.charge(),
+}
+
+pub fn gap(one: Wrestler, other: Wrestler) -> Int { -(one.position + other.position) }
+
+pub fn Wrestler.is_out(self) -> Bool { @position.abs() > ring_radius }
+
+pub fn Wrestler.has_fallen(self) -> Bool { @lean.abs() >= falling_lean }
+
+pub fn Wrestler.has_lost(self) -> Bool { @is_out() or @has_fallen() }
+
+// One tick of sliding, swaying and finding his feet, with the opponent `distance` away.
+pub fn Wrestler.moved(self, distance: Int) -> Wrestler {
+  slid = one_tick_of(@slide).clamp(-top_speed, top_speed)
+  swayed = one_tick_of(@sway)
+  Wrestler {
+    ..self,
+    position: @position + slid + @footwork(distance),
+    slide: @slide - slid,
+    lean: @lean + swayed + @righting(),
+    sway: @sway - swayed,
+  }
+}
+
+// A blow acts quickly at first and then dies away.
+fn one_tick_of(remaining: Int) -> Int { remaining / 7 + remaining.sign() }
+
+// Nobody has a key for walking: a wrestler who's free closes in by himself.
+fn Wrestler.footwork(self, distance: Int) -> Int {
+  match @action.stance {
+    :charge => charge_speed
+    :ready => ((distance - contact_gap) / 2).clamp(0, walk_speed)
+    else => 0
+  }
+}
+
+// How much his lean changes by his own effort. Standing still restores it far faster than moving.
+fn Wrestler.righting(self) -> Int {
+  match @action.stance {
+    :ready => (-@lean).clamp(-16, 16)
+    :active(:brace) => (braced_lean - @lean).clamp(-20, 20)
+    else => (-@lean).clamp(-4, 4)
+  }
+}
+
+// Two bodies can't share the same ground, so each gives way by half of any overlap.
+pub fn Wrestler.kept_apart(self, other: Wrestler) -> Wrestler {
+  overlap = contact_gap - gap(self, other)
+  Wrestler { ..self, position: @position - (overlap / 2).clamp(0, top_speed) }
+}
