@@ -12,6 +12,7 @@ pub table Move | windup: Size | active: Size | recovery: Size {
 
 pub const charge_ticks = 10
 pub const rebound_ticks = 28
+const stumble_ticks = 48
 
 pub type Stance =
   | ready
@@ -22,6 +23,8 @@ pub type Stance =
   | charge
   // Helpless after running into something solid.
   | rebound
+  // Helpless after shoving into a sidestep.
+  | stumble
 
 // How many ticks a stance lasts. A wrestler who's ready is free again at every tick.
 pub fn Stance.length(self) -> Size {
@@ -32,6 +35,7 @@ pub fn Stance.length(self) -> Size {
     :recovery(move) => move.recovery
     :charge => charge_ticks
     :rebound => rebound_ticks
+    :stumble => stumble_ticks
   }
 }
 
@@ -87,10 +91,26 @@ pub fn Action.advanced(self) -> Action {
     :windup(move) => Action { stance: :active(move), queued: @queued }
     :active(move) => Action { stance: :recovery(move), queued: @queued }
     :charge => Action { stance: :rebound, queued: @queued }
-    :ready | :recovery(_) | :rebound => {
+    :ready | :recovery(_) | :rebound | :stumble => {
       if @queued is some(move) { Action {}.tapped(move) } else { Action {} }
     }
   }
 }
 
 pub spec fn Action.starts(self, move: Move) -> Bool { @stance == :windup(move) and @age == 0 }
+
+pub fn Action.rebounding(self) -> Action { Action { stance: :rebound, queued: @queued } }
+
+pub fn Action.stumbling(self) -> Action { Action { stance: :stumble, queued: @queued } }
+
+// A defence stops one shove. Its recovery starts at once, which leaves time for a counterattack.
+pub fn Action.spent(self) -> Action {
+  :active(move) = @stance else return self
+  Action { stance: :recovery(move), queued: @queued }
+}
+
+pub fn Action.is_helpless(self) -> Bool { @stance is :recovery(_) | :rebound | :stumble }
+
+pub fn Action.is_making(self, move: Move) -> Bool {
+  @stance == :windup(move) or @stance == :active(move)
+}

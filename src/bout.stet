@@ -2,11 +2,17 @@
 //
 // Each stage of a tick works out both wrestlers from the same earlier state, by the same function.
 // That's what keeps it fair, so never update one of them from the other's new state.
-import ./action { Move }
+import ./action { Action, Move }
+import ./clash
 import ./side { Side }
 import ./wrestler { Wrestler, gap }
 
-pub data Bout { red: Wrestler = Wrestler {}, blue: Wrestler = Wrestler {} }
+pub data Bout {
+  red: Wrestler = Wrestler {},
+  blue: Wrestler = Wrestler {},
+  // Whether they have passed each other, which puts Red on the right.
+  has_changed_ends: Bool = false,
+}
 
 pub type Verdict = won(Side) | dead_heat
 
@@ -27,11 +33,53 @@ pub fn Bout.tapped(self, side: Side, move: Move) -> Bout {
 }
 
 // The bout one tick later.
-pub fn Bout.stepped(self) -> Bout { @moved().kept_apart().advanced() }
+pub fn Bout.stepped(self) -> Bout {
+  // No clash loses a tap: a queued move either starts or goes on waiting.
+  claim every side: Side {
+    if @wrestler(side).action.queued is some(move) {
+      result.wrestler(side).action.queued == some(move) or result.wrestler(side).action.starts(move)
+    }
+  }
+
+  // A move starts only from the queue, and empties it.
+  claim every side: Side {
+    every move: Move {
+      if result.wrestler(side).action.starts(move) { @wrestler(side).action.queued == some(move) }
+    }
+  }
+
+  claim every side: Side {
+    if result.wrestler(side).action.queued is some(move) {
+      @wrestler(side).action.queued == some(move) and not result.wrestler(side).action.starts(move)
+    }
+  }
+
+  // No clash cuts a windup or a recovery short.
+  claim every side: Side {
+    runs_its_course(@wrestler(side).action, result.wrestler(side).action)
+  }
+
+  @moved().facing_each_other().kept_apart().advanced().clashed()
+}
+
+spec fn runs_its_course(before: Action, after: Action) -> Bool {
+  is_unfinished = before.age + 1 < before.stance.length()
+  match before.stance {
+    :active(move) => after.is_helpless() or after.stance == :active(move)
+    _ if is_unfinished => after.stance == before.stance and after.age == before.age + 1
+    :windup(move) => after.is_helpless() or after.stance == :active(move)
+    else => after.stance is not :active(_)
+  }
+}
 
 fn Bout.moved(self) -> Bout {
   distance = gap(@red, @blue)
   Bout { ..self, red: @red.moved(distance), blue: @blue.moved(distance) }
+}
+
+fn Bout.facing_each_other(self) -> Bout {
+  if gap(@red, @blue) >= 0 { return self }
+  Bout { red: @red.turned(), blue: @blue.turned(), has_changed_ends: not @has_changed_ends }
 }
 
 fn Bout.kept_apart(self) -> Bout {
@@ -44,6 +92,10 @@ fn Bout.advanced(self) -> Bout {
     red: Wrestler { ..@red, action: @red.action.advanced() },
     blue: Wrestler { ..@blue, action: @blue.action.advanced() },
   }
+}
+
+fn Bout.clashed(self) -> Bout {
+  Bout { ..self, red: clash.settled(@red, @blue), blue: clash.settled(@blue, @red) }
 }
 
 // This is none while both wrestlers are on their feet in the ring.
@@ -65,4 +117,23 @@ pub fn Bout.verdict(self) -> Verdict? {
 pub spec fn is_standing_in_ring(man: Wrestler) -> Bool {
   -wrestler.ring_radius <= man.position <= wrestler.ring_radius
     and -wrestler.falling_lean < man.lean < wrestler.falling_lean
+}
+
+// The same bout with each player in the other's place.
+pub spec fn mirrored(bout: Bout) -> Bout { Bout { ..bout, red: bout.blue, blue: bout.red } }
+
+// A bout starts as its own mirror image, and every tap, tick and verdict respects the mirror. So
+// swapping the players' taps gives the mirrored result, however long the bout.
+pub proof fn neither_side_is_favoured(bout: Bout, side: Side, move: Move) {
+  claim mirrored(Bout {}) == Bout {}
+  claim mirrored(bout).tapped(side.other(), move) == mirrored(bout.tapped(side, move))
+  claim mirrored(bout).stepped() == mirrored(bout.stepped())
+  claim (mirrored(bout).verdict() == some(:won(side.other())))
+    == (bout.verdict() == some(:won(side)))
+  claim (mirrored(bout).verdict() == some(:dead_heat)) == (bout.verdict() == some(:dead_heat))
+}
+
+pub proof fn order_of_taps_is_ignored(bout: Bout, red_move: Move, blue_move: Move) {
+  claim bout.tapped(:red, red_move).tapped(:blue, blue_move)
+    == bout.tapped(:blue, blue_move).tapped(:red, red_move)
 }

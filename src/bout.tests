@@ -1,5 +1,3 @@
-import ./action { Action }
-
 // A wrestler who's free to move.
 fn standing(position: Int, lean: Int = 0) -> Wrestler {
   Wrestler { position, lean, action: Action.new() }
@@ -46,4 +44,146 @@ test "a wrestler can fall either way" {
 
 test "it's a dead heat if one falls as the other steps out" {
   expect Bout { red: standing(1400, lean: 1000), blue: standing(-2300) }.verdict() == :dead_heat
+}
+
+// Two wrestlers chest to chest, with Red at this position.
+fn squared_up(position: Int = -450, red_lean: Int = 0, blue_lean: Int = 0) -> Bout {
+  Bout { red: standing(position, red_lean), blue: standing(-900 - position, blue_lean) }
+}
+
+// Red shoves, and Blue answers this many ticks later. Returns the bout once the blows have acted.
+fn Bout.shove_answered(self, answer: Move, delay: Int) -> Bout {
+  @tapped(:red, :shove).after(delay).tapped(:blue, answer).after(38 - delay)
+}
+
+test "a shove drives a man back onto his heels, and tips the shover forward" {
+  bout = squared_up().tapped(:red, :shove).after(28)
+  expect bout.blue.position < -750 and bout.blue.lean < -50
+  expect bout.red.position > -250 and bout.red.lean > 200
+}
+
+test "a shove is harder with more weight behind it" {
+  light = squared_up().tapped(:red, :shove).after(38)
+  heavy = squared_up(red_lean: 500).tapped(:red, :shove).after(38)
+  expect heavy.blue.position < light.blue.position - 100
+}
+
+test "heels on the straw give less ground and lose more balance" {
+  middle = squared_up().tapped(:red, :shove).after(28)
+  edge = squared_up(1050).tapped(:red, :shove).after(28)
+  expect edge.verdict() is none and edge.blue.position + 1950 > middle.blue.position + 450
+  expect edge.blue.lean < middle.blue.lean
+}
+
+test "a shove from too far away touches nobody" {
+  bout = Bout { red: standing(-1500), blue: standing(-1500) }.tapped(:red, :shove).after(30)
+  expect bout.blue.lean == 0 and bout.red.lean > 300
+}
+
+test "a brace in time rocks the shover back, and one that's a tick late does nothing" {
+  held = squared_up().shove_answered(:brace, 12)
+  expect held.blue.position > -560 and held.red.lean < -300
+  expect squared_up().shove_answered(:brace, 13).blue.position < -800
+}
+
+test "a defence that works leaves time to shove a helpless man" {
+  defence = each(Move.brace, Move.sidestep)
+  bout = squared_up().tapped(:red, :shove).after(8).tapped(:blue, defence).after(8)
+  countered = bout.tapped(:blue, :shove).after(defence.recovery + Move.shove.windup)
+  expect countered.red.action.is_helpless()
+  expect clash.strike(countered.blue, countered.red) is some(:shove(_))
+}
+
+test "a shove into a sidestep stumbles past, and they change ends" {
+  bout = squared_up().shove_answered(:sidestep, 8).after(30)
+  expect bout.verdict() is none and bout.has_changed_ends
+  expect bout.red.position < -500 and gap(bout.red, bout.blue) >= 899
+}
+
+test "a hard shove into a sidestep goes over the straw, where a light one stops short" {
+  expect squared_up(500).shove_answered(:sidestep, 8).after(50).verdict() is none
+  bout = squared_up(500, red_lean: 450).shove_answered(:sidestep, 8).after(50)
+  expect bout.verdict() == :won(:blue) and bout.red.is_out()
+}
+
+test "a sidestep that's too early is caught in its recovery" {
+  bout = squared_up().tapped(:blue, :sidestep).after(8).tapped(:red, :shove).after(38)
+  expect not bout.has_changed_ends and bout.blue.position < -950
+}
+
+test "a pull topples a man who's leaning in, and not one who's upright" {
+  expect squared_up().tapped(:red, :pull).after(60).verdict() is none
+  bout = squared_up(blue_lean: 700).tapped(:red, :pull).after(60)
+  expect bout.verdict() == :won(:red) and bout.blue.has_fallen()
+}
+
+test "a pull with no room behind steps out" {
+  bout = squared_up(-2100).tapped(:red, :pull).after(60)
+  expect bout.verdict() == :won(:blue) and bout.red.is_out()
+}
+
+test "of two shoves, the earlier or the better balanced gains ground" {
+  even = squared_up().shove_answered(:shove, 0)
+  expect even.red == even.blue
+  earlier = squared_up().shove_answered(:shove, each(2..5))
+  expect earlier.red.position > earlier.blue.position
+  balanced = squared_up(blue_lean: -400).shove_answered(:shove, 0)
+  expect balanced.red.position > balanced.blue.position
+}
+
+test "two men who overcommit together fall together" {
+  bout = squared_up(red_lean: 800, blue_lean: 800).tapped(:red, :pull).tapped(:blue, :pull)
+  expect bout.after(60).verdict() == :dead_heat
+}
+
+type Step { side: Side, move: Move, wait: u8 }
+
+test "whatever is tapped, the two never pass each other without a stumble" (steps: List<Step>) {
+  var bout = Bout {}
+  for step in steps {
+    bout = bout.tapped(step.side, step.move)
+    for _ in 0..Int(step.wait) % 40 {
+      next = bout.after(1)
+      if next.has_changed_ends != bout.has_changed_ends {
+        expect bout.red.action.stance is :stumble or bout.blue.action.stance is :stumble
+      }
+
+      bout = next
+    }
+  }
+}
+
+// Ways to play. `answers_shoves` taps a fifth of a second after it sees one wind up, and shoves
+// a man who stumbles.
+type Player = idles | mashes(Move) | answers_shoves(Move) | waits_out_sidesteps
+
+fn Player.choice(self, opponent: Wrestler) -> Move? {
+  sees_shove = opponent.action.stance == :windup(:shove) and opponent.action.age == 10
+  match self {
+    :idles => none
+    :mashes(move) => move
+    :waits_out_sidesteps => if opponent.action.stance == :active(:sidestep) { :shove } else { none }
+    :answers_shoves(_) if opponent.action.stance is :stumble => :shove
+    :answers_shoves(move) => if sees_shove { move } else { none }
+  }
+}
+
+// The verdict after at most twenty seconds.
+fn fight(red: Player, blue: Player) -> Verdict? {
+  var bout = Bout {}
+  for _ in 0..1000 {
+    if red.choice(bout.blue) is some(move) { bout = bout.tapped(:red, move) }
+    if blue.choice(bout.red) is some(move) { bout = bout.tapped(:blue, move) }
+    bout = bout.after(1)
+  }
+
+  bout.verdict()
+}
+
+test "no one key wins by being held down" {
+  expect fight(:mashes(:shove), :idles) == :won(:red)
+  expect fight(:mashes(:shove), :answers_shoves(each(Move.brace, Move.sidestep))) == :won(:blue)
+  expect fight(:mashes(:pull), :mashes(:shove)) == :won(:blue)
+  expect fight(:mashes(:brace), :mashes(:pull)) == :won(:blue)
+  expect fight(:mashes(:sidestep), :waits_out_sidesteps) == :won(:blue)
 }

@@ -12,6 +12,9 @@ pub const contact_gap = 900
 // A wrestler falls when he leans this far, either way.
 pub const falling_lean = 1000
 
+// Within this distance of the edge, a wrestler can dig his heels into the straw.
+const straw_grip = 350
+
 const starting_position = -1050
 const charge_speed = 60
 const walk_speed = 14
@@ -38,6 +41,17 @@ pub fn Wrestler.has_fallen(self) -> Bool { @lean.abs() >= falling_lean }
 
 pub fn Wrestler.has_lost(self) -> Bool { @is_out() or @has_fallen() }
 
+pub fn Wrestler.has_heels_on_straw(self) -> Bool { @position <= straw_grip - ring_radius }
+
+pub fn Wrestler.jolted(self, slide: Int, sway: Int) -> Wrestler {
+  Wrestler { ..self, slide: @slide + slide, sway: @sway + sway }
+}
+
+// The same body, measured the other way, for when his opponent is suddenly behind him.
+pub fn Wrestler.turned(self) -> Wrestler {
+  Wrestler { ..self, position: -@position, lean: -@lean, slide: -@slide, sway: -@sway }
+}
+
 // One tick of sliding, swaying and finding his feet, with the opponent `distance` away.
 pub fn Wrestler.moved(self, distance: Int) -> Wrestler {
   slid = one_tick_of(@slide).clamp(-top_speed, top_speed)
@@ -54,11 +68,13 @@ pub fn Wrestler.moved(self, distance: Int) -> Wrestler {
 // A blow acts quickly at first and then dies away.
 fn one_tick_of(remaining: Int) -> Int { remaining / 7 + remaining.sign() }
 
-// Nobody has a key for walking: a wrestler who's free closes in by himself.
+// Nobody has a key for walking: a wrestler closes in by himself when he's free or about to attack,
+// unless he's being driven back.
 fn Wrestler.footwork(self, distance: Int) -> Int {
   match @action.stance {
     :charge => charge_speed
-    :ready => ((distance - contact_gap) / 2).clamp(0, walk_speed)
+    :ready | :windup(:shove | :pull) if @slide >= 0 =>
+      ((distance - contact_gap) / 2).clamp(0, walk_speed)
     else => 0
   }
 }
@@ -66,14 +82,17 @@ fn Wrestler.footwork(self, distance: Int) -> Int {
 // How much his lean changes by his own effort. Standing still restores it far faster than moving.
 fn Wrestler.righting(self) -> Int {
   match @action.stance {
-    :ready => (-@lean).clamp(-16, 16)
-    :active(:brace) => (braced_lean - @lean).clamp(-20, 20)
-    else => (-@lean).clamp(-4, 4)
+    :ready => (-@lean).clamp(-10, 10)
+    :active(:brace) => (braced_lean - @lean).clamp(-3, 20)
+    else => (-@lean).clamp(-3, 3)
   }
 }
 
-// Two bodies can't share the same ground, so each gives way by half of any overlap.
+// Two bodies can't share the same ground, so each gives way by half of any overlap. A wrestler
+// who's stumbling goes past the other, and not into him.
 pub fn Wrestler.kept_apart(self, other: Wrestler) -> Wrestler {
+  if @action.stance is :stumble or other.action.stance is :stumble { return self }
+
   overlap = contact_gap - gap(self, other)
   Wrestler { ..self, position: @position - (overlap / 2).clamp(0, top_speed) }
 }

@@ -1,0 +1,104 @@
+// What happens when a shove or a pull comes out of its windup.
+//
+// A shove beats a pull, a pull beats a brace, and a brace or a sidestep beats a shove. Balance and
+// footing decide by how much.
+import ./wrestler { Wrestler, gap }
+
+const reach = 1350
+
+// How far a shove tips the shover forward. One shove after another adds up to overcommitting.
+const shove_commitment = 300
+
+pub type Strike =
+  | shove(force: Int)
+  | pull(force: Int)
+  | blocked_shove(force: Int)
+  | dodged_shove
+  | missed_shove
+  | missed_pull
+
+// What the attacker's move does at this tick, if it has just come out of its windup.
+pub fn strike(attacker: Wrestler, target: Wrestler) -> Strike? {
+  :active(move) = attacker.action.stance else return none
+  if attacker.action.age > 0 { return none }
+
+  is_in_reach = gap(attacker, target) <= reach
+  match (move, target.action.stance) {
+    (:brace | :sidestep, _) => none
+    (:shove, _) if not is_in_reach => :missed_shove
+    (:shove, :active(:sidestep)) => :dodged_shove
+    (:shove, :active(:brace)) => :blocked_shove(shove_force(attacker, target))
+    (:shove, _) => :shove(shove_force(attacker, target))
+    (:pull, _) if not is_in_reach => :missed_pull
+    (:pull, :active(:sidestep)) => :missed_pull
+    (:pull, _) => :pull(pull_force(attacker, target))
+  }
+}
+
+// A shove is harder with weight behind it, and against a man who's on his heels or helpless.
+fn shove_force(attacker: Wrestler, target: Wrestler) -> Int {
+  force = max(440 + attacker.lean * 3 / 10 - target.lean / 5, 100)
+  is_exposed = target.action.is_helpless() or target.action.is_making(:pull)
+  if is_exposed { force * 5 / 4 } else { force }
+}
+
+// A pull uses the target's own lean against him, and is weak from a man who's on his heels.
+fn pull_force(attacker: Wrestler, target: Wrestler) -> Int {
+  force = 220 + max(target.lean, 0) * 3 / 4 + min(attacker.lean, 0) / 3
+  if target.action.stance == :active(:brace) { force + 200 } else { force }
+}
+
+// How far a shove drives a wrestler. With his heels on the straw he gives half the ground.
+fn ground_given(target: Wrestler, force: Int) -> Int {
+  if target.has_heels_on_straw() { force / 2 } else { force }
+}
+
+// The wrestler after both his own strike and his opponent's, if either lands at this tick.
+pub fn settled(man: Wrestler, opponent: Wrestler) -> Wrestler {
+  var next = man
+  if strike(man, opponent) is some(made) { next = after_making(next, made, opponent) }
+  if strike(opponent, man) is some(taken) { next = after_taking(next, taken, opponent) }
+  next
+}
+
+fn after_making(man: Wrestler, made: Strike, target: Wrestler) -> Wrestler {
+  match made {
+    :shove(force) => man.jolted(slide: ground_given(target, force) * 3 / 4, sway: shove_commitment)
+    :missed_shove => man.jolted(slide: 300, sway: shove_commitment + 100)
+    :pull(_) => man.jolted(slide: -300, sway: -240)
+    :missed_pull => man.jolted(slide: -300, sway: -400)
+    :blocked_shove(force) => Wrestler {
+      ..man.jolted(slide: -300, sway: -force),
+      action: man.action.rebounding(),
+    }
+    // The further forward he was leaning, the further he runs.
+    :dodged_shove => Wrestler {
+      ..man.jolted(
+        slide: gap(man, target) / 3 + 800 + max(man.lean, 0) * 2,
+        sway: shove_commitment,
+      ),
+      action: man.action.stumbling(),
+    }
+  }
+}
+
+fn after_taking(man: Wrestler, taken: Strike, attacker: Wrestler) -> Wrestler {
+  match taken {
+    // What the straw saves him in ground, he pays for in balance.
+    :shove(force) => {
+      ground = ground_given(man, force)
+      man.jolted(slide: -ground, sway: -force * 3 / 5 - (force - ground))
+    }
+    :pull(force) => man.jolted(slide: 300, sway: force)
+    :blocked_shove(force) => Wrestler {
+      ..man.jolted(slide: -ground_given(man, force) / 5, sway: -force / 4),
+      action: man.action.spent(),
+    }
+    // He pivots into the place that the shover has left.
+    :dodged_shove => Wrestler {
+      ..man.jolted(slide: gap(man, attacker) * 2 / 3, sway: 0),
+      action: man.action.spent(),
+    }
+    :missed_shove | :missed_pull => man
+  }
+}
