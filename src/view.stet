@@ -2,20 +2,34 @@
 import extra/term_ui as ui
 import extra/tui { Event }
 import ./action { tick }
-import ./bout { Bout }
+import ./game { Game }
 import ./keys
 
-pub data App { bout: Bout = Bout {} }
+// After a stall, the game makes up this many ticks at most, so that no exchange goes by unseen.
+const most_ticks_at_once = 5
+
+pub data App {
+  game: Game = Game.new(),
+  // How many ticks of the clock have been dealt with.
+  ticks: Int = 0,
+}
 
 // This runs again after every key or timer, so the state changes only inside a handler.
 pub fn show(edit app: App) {
   ui.intercept_keys(event => handle(edit app, event))
-  if ui.every("tick", tick) and app.bout.verdict() is none { app.bout = app.bout.stepped() }
+  if ui.every("tick", tick) { catch_up(edit app) }
 
-  if ui.is_pressed(:char('q')) { ui.quit() }
+  shown = app.game.shot().bout
+  ui.label("{app.game.scene} {app.game.wins.red}-{app.game.wins.blue}")
+  ui.label("Red: {shown.red.action.stance}")
+  ui.label("Blue: {shown.blue.action.stance}")
+}
 
-  ui.label("Red: {app.bout.red.action.stance}")
-  ui.label("Blue: {app.bout.blue.action.stance}")
+// The game goes by the clock and not by frames, so it keeps its pace on a terminal that's slow.
+fn catch_up(edit app: App) {
+  due = ui.elapsed().ms() / tick.ms()
+  for _ in 0..min(due - app.ticks, most_ticks_at_once) { app.game.tick() }
+  app.ticks = due
 }
 
 // Returns whether the event meant anything. Ctrl-C and Ctrl-Z are left to the library.
@@ -23,7 +37,17 @@ fn handle(edit app: App, event: Event) -> Bool {
   :key(key, mods) = event else return false
   if mods.has_ctrl { return false }
 
-  tap = keys.tap_for(key) else return false
-  app.bout = app.bout.tapped(tap.side, tap.move)
+  catch_up(edit app)
+  match key {
+    :char(' ') => app.game.proceed()
+    :escape => app.game.toggle_pause()
+    // Q is next to Red's keys, so it mustn't work while anybody could be mashing them.
+    :char('q' | 'Q') => if app.game.is_paused or app.game.scene is :title { ui.quit() }
+    else => {
+      tap = keys.tap_for(key) else return false
+      app.game.tap(tap.side, tap.move)
+    }
+  }
+
   true
 }

@@ -1,0 +1,138 @@
+// A match: its scenes, its score, and the replay of each bout.
+import ./action { Move }
+import ./bout { Bout }
+import ./side { Side }
+
+pub const wins_needed = 3
+
+pub const crouch_ticks = 80
+const finish_ticks = 80
+
+// How long the loser takes to hit the ground, once the bout is decided.
+pub const tumble_ticks = 20
+
+// The replay covers this much of the bout's end, which is longer than any exchange.
+const tape_ticks = 75
+const replay_slowness = 3
+
+pub type Scene = title | crouch | fight | finish | replay | score
+
+pub data Wins { red: Size = 0, blue: Size = 0 }
+
+pub fn Wins.of(self, side: Side) -> Size {
+  if side is :red { @red } else { @blue }
+}
+
+pub type Game {
+  pub readonly scene: Scene = :title,
+  // How many ticks the scene has lasted.
+  pub readonly age: Size = 0,
+  pub readonly is_paused: Bool = false,
+  pub readonly wins: Wins = Wins {},
+  pub readonly bout: Bout = Bout {},
+  // The bout at each of its latest ticks, oldest first.
+  tape: List<Bout> = [],
+}
+
+pub fn Game.new() -> Game { Game {} }
+
+pub fn Game.champion(self) -> Side? { Side.all.first_where(side => @wins.of(side) >= wins_needed) }
+
+// Taps count only while the bout is on, so mashing through a replay starts nothing.
+pub fn Game.tap(edit self, side: Side, move: Move) {
+  claim @bout
+    == if @scene is :fight and not @is_paused { (old @bout).tapped(side, move) } else { old @bout }
+  claim identical(self, Game { ..old self, bout: @bout })
+
+  if @scene is :fight and not @is_paused { @bout = @bout.tapped(side, move) }
+}
+
+pub fn Game.toggle_pause(edit self) { @is_paused = not @is_paused }
+
+// Ends a pause, or moves on from a scene that's waiting or may be skipped.
+pub fn Game.proceed(edit self) {
+  // Only a match that's been won has its score wiped.
+  claim @wins == old @wins
+    or ((old @wins.red >= wins_needed or old @wins.blue >= wins_needed) and @wins == Wins {})
+
+  if @is_paused { return @toggle_pause() }
+
+  match @scene {
+    :title | :score => @start_bout()
+    :finish | :replay => @enter(:score)
+    :crouch | :fight => {}
+  }
+}
+
+fn Game.start_bout(edit self) {
+  if @champion() is not none { @wins = Wins {} }
+  @bout = Bout {}
+  @tape.clear()
+  @enter(:crouch)
+}
+
+fn Game.enter(edit self, scene: Scene) {
+  @scene = scene
+  @age = 0
+}
+
+pub fn Game.tick(edit self) {
+  // The bout moves only in a fight, which lasts exactly until there's a verdict.
+  spec is_fighting = old @scene is :fight and not old @is_paused
+  claim @bout == if is_fighting { (old @bout).stepped() } else { old @bout }
+  claim if is_fighting { (@scene is :fight) == (@bout.verdict() is none) }
+
+  // A win is counted once, for the winner. A dead heat counts for nobody.
+  claim every side: Side {
+    @wins.of(side)
+      == (old @wins).of(side)
+        + if is_fighting and @bout.verdict() == some(:won(side)) { 1 } else { 0 }
+  }
+
+  if @is_paused { return }
+
+  @age += 1
+  match @scene {
+    :crouch => if @age >= crouch_ticks { @enter(:fight) }
+    :fight => @fight()
+    :finish => if @age >= finish_ticks { @enter(:replay) }
+    :replay => if @age >= @replay_ticks() { @enter(:score) }
+    :title | :score => {}
+  }
+}
+
+fn Game.fight(edit self) {
+  @bout = @bout.stepped()
+  @tape.push(@bout)
+  if @tape.size > tape_ticks { @tape.remove(0) }
+
+  verdict = @bout.verdict() else return
+  match verdict {
+    :won(:red) => @wins.red += 1
+    :won(:blue) => @wins.blue += 1
+    :dead_heat => {}
+  }
+
+  @enter(:finish)
+}
+
+fn Game.replay_ticks(self) -> Int { (@tape.size + tumble_ticks) * replay_slowness }
+
+// A moment to draw. `tumble` is how many ticks the loser has been going down for.
+pub data Shot { bout: Bout, tumble: Int = 0 }
+
+pub fn Game.shot(self) -> Shot {
+  match @scene {
+    :title | :crouch | :fight => Shot { bout: @bout }
+    :finish => Shot { bout: @bout, tumble: min(@age, tumble_ticks) }
+    :score => Shot { bout: @bout, tumble: tumble_ticks }
+    :replay => {
+      at = @age / replay_slowness
+      if at < @tape.size {
+        Shot { bout: @tape[at] }
+      } else {
+        Shot { bout: @bout, tumble: at - @tape.size }
+      }
+    }
+  }
+}

@@ -1,0 +1,123 @@
+import random
+import ./clash
+
+fn Game.wait_for(edit self, scene: Scene) {
+  for _ in 0..1000 {
+    if @scene != scene { @tick() }
+  }
+
+  expect @scene == scene
+}
+
+// Starts a bout, in which this player holds the key to shove until it's decided.
+fn Game.play(edit self, side: Side) {
+  @proceed()
+  @wait_for(:fight)
+  for _ in 0..3000 {
+    if @scene is not :fight { return }
+    @tap(side, :shove)
+    @tick()
+  }
+}
+
+test "a bout goes from the crouch to the replay, and then waits" {
+  var game = Game.new()
+  game.play(:red)
+  expect game.scene is :finish and game.wins == Wins { red: 1 }
+  game.wait_for(:replay)
+  game.wait_for(:score)
+  for _ in 0..1000 { game.tick() }
+  expect game.scene is :score and game.wins == Wins { red: 1 }
+}
+
+test "a dead heat is fought again" {
+  var game = Game.new()
+  game.proceed()
+  game.wait_for(:fight)
+
+  // Both lean into a brace, and then pull each other down.
+  for ticks in 0..1000 {
+    for side in Side.all {
+      game.tap(side, if ticks < 50 { :brace } else { :pull })
+    }
+
+    game.tick()
+  }
+
+  expect game.bout.verdict() == :dead_heat
+  game.proceed()
+  expect game.scene is :crouch and game.bout == Bout {} and game.wins == Wins {}
+}
+
+test "three wins take the match, and the next starts from nothing" {
+  var game = Game.new()
+  for winner in [Side.blue, :red, :blue, :red, :blue] {
+    expect game.champion() is none
+    game.play(winner)
+    game.proceed()  // This skips the replay.
+  }
+
+  expect game.champion() == :blue and game.wins == Wins { red: 2, blue: 3 }
+  game.proceed()
+  expect game.scene is :crouch and game.wins == Wins {}
+}
+
+test "taps before the charge and during a pause are dropped" {
+  var game = Game.new()
+  game.proceed()
+  game.tap(:red, :shove)
+  game.wait_for(:fight)
+  game.toggle_pause()
+  game.tap(:blue, :shove)
+  game.tick()
+  game.proceed()
+  expect game.scene is :fight and not game.is_paused and game.bout == Bout {}
+}
+
+// Plays a bout of random taps, and returns it as it was after each tick.
+fn Game.play_at_random(edit self, seed: u64) -> List<Bout> {
+  var rng = random.new(seed), seen = List<Bout>()
+  @proceed()
+  @wait_for(:fight)
+  while @scene is :fight {
+    for side in Side.all {
+      if rng.below(30) == 0 { @tap(side, Move.all[rng.below(4)]) }
+    }
+
+    @tick()
+    seen.push(@bout)
+  }
+
+  seen
+}
+
+test "the replay is the end of the bout, at a third of the speed" (seed: u64) {
+  var game = Game.new(), replayed = List<Bout>()
+  seen = game.play_at_random(seed)
+  game.wait_for(:replay)
+  while game.scene is :replay {
+    replayed.push(game.shot().bout)
+    game.tick()
+  }
+
+  expected = seen.last_items(75) + List.filled(20, game.bout)
+  expect replayed == expected.flat_map(bout => List.filled(3, bout))
+}
+
+fn has_strike(bout: Bout) -> Bool {
+  clash.strike(bout.red, bout.blue) is not none or clash.strike(bout.blue, bout.red) is not none
+}
+
+test "the replay has the deciding blow, with its windup" (seed: u64) {
+  var game = Game.new()
+  _ = game.play_at_random(seed)
+
+  // A shove that's blocked or dodged has already become a rebound or a stumble.
+  last_blow = game.tape.find_last_where(bout => {
+    has_strike(bout) or [bout.red, bout.blue].any(man => {
+      man.action.age == 0 and man.action.stance is :rebound | :stumble
+    })
+  })
+
+  expect last_blow is some(at) and at >= Move.shove.windup
+}
