@@ -1,15 +1,19 @@
 // What the screen shows, and what each key does.
+import colors { ColorSupport }
 import extra/term_ui as ui
-import extra/tui { Event }
+import extra/tui { Event, Frame }
 import ./action { tick }
+import ./arena
 import ./game { Game }
 import ./keys
+import ./picture { Picture }
 
 // After a stall, the game makes up this many ticks at most, so that no exchange goes by unseen.
 const most_ticks_at_once = 5
 
 pub data App {
   game: Game = Game.new(),
+  palette: ColorSupport = :ansi256,
   // How many ticks of the clock have been dealt with.
   ticks: Int = 0,
 }
@@ -23,6 +27,13 @@ pub fn show(edit app: App) {
   ui.label("{app.game.scene} {app.game.wins.red}-{app.game.wins.blue}")
   ui.label("Red: {shown.red.action.stance}")
   ui.label("Blue: {shown.blue.action.stance}")
+  ui.canvas((edit frame) => draw(edit frame, app))
+}
+
+fn draw(edit frame: Frame, app: App) {
+  var scene = Picture.new(frame.columns, frame.rows)
+  arena.draw(edit scene, cheer: if app.game.scene is :finish { app.game.age } else { 0 })
+  scene.show(edit frame, 0, app.palette)
 }
 
 // The game goes by the clock and not by frames, so it keeps its pace on a terminal that's slow.

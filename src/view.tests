@@ -67,3 +67,8 @@ test "a stray Q doesn't end a bout, but it quits from a pause" {
   screen.press("\x1bq")
   expect screen.session.has_quit()
 }
+
+test "a screen of any size can be drawn" (columns: u8, rows: u8) {
+  var screen = Screen.new(Int(columns), Int(rows))
+  expect screen.frame().columns == Int(columns)
+}
