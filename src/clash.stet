@@ -78,6 +78,7 @@ fn after_making(man: Wrestler, made: Strike, target: Wrestler) -> Wrestler {
         sway: shove_commitment,
       ),
       action: man.action.stumbling(),
+      has_run_past: false,
     }
   }
 }

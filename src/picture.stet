@@ -10,10 +10,10 @@ pub type Point = Vec2<F64>
 // Each ink has a color for a terminal with 256 and one for a terminal with 16. With no colors at
 // all, only the inks that are lit are drawn.
 pub table Ink | numbered: u8 | basic: Color  | is_lit: Bool {
-  hall        | 233          | :black        | false
-  crowd_coat  | 235          | :black        | false
-  crowd_cloak | 236          | :black        | false
-  crowd_face  | 238          | :black        | false
+  hall        | 237          | :black        | false
+  crowd_coat  | 238          | :black        | false
+  crowd_cloak | 239          | :black        | false
+  crowd_face  | 240          | :black        | false
   curtain     | 54           | :magenta      | false
   crest       | 183          | :white        | false
   clay        | 137          | :yellow       | false
@@ -22,16 +22,18 @@ pub table Ink | numbered: u8 | basic: Color  | is_lit: Bool {
   straw       | 229          | :green        | true
   straw_tie   | 100          | :green        | true
   chalk       | 231          | :white        | false
-  shadow      | 101          | :yellow       | false
-  skin        | 223          | :white        | true
-  arm         | 216          | :numbered(15) | true
-  far_skin    | 173          | :white        | true
-  outline     | 95           | :black        | false
+  shadow      | 137          | :yellow       | false
+  pale_skin   | 223          | :numbered(15) | true
+  warm_skin   | 216          | :white        | true
+  tan_skin    | 173          | :numbered(9)  | true
+  dark_skin   | 131          | :numbered(8)  | true
+  outline     | 52           | :black        | false
   hair        | 16           | :numbered(8)  | true
+  eye         | 16           | :black        | false
   red         | 196          | :red          | false
   blue        | 33           | :blue         | false
   spark       | 226          | :numbered(11) | true
-  sweat       | 159          | :cyan         | true
+  grasp       | 120          | :numbered(10) | true
 }
 
 // The part of the world that's always in view. A terminal of another shape shows more.
@@ -141,8 +143,8 @@ pub fn Ink.color(self, palette: ColorSupport) -> Color {
 
 test "a disc in the middle is round, and one off the edge is cut off" {
   var picture = Picture.new(12, 3), frame = Frame.new((12, 3))
-  picture.disc(vec2(0.0, 1.0), 1.0, :skin)
-  picture.disc(vec2(40.0, -9.0), 1.0, :skin)
+  picture.disc(vec2(0.0, 1.0), 1.0, :straw)
+  picture.disc(vec2(40.0, -9.0), 1.0, :straw)
   picture.show(edit frame, 0, :no_color)
   expect frame.text().lines().map(line => "{line.trim()}") == ["▄▄", "████", "▀▀"]
 }

@@ -3,10 +3,10 @@ import colors { ColorSupport }
 import extra/term_ui as ui
 import extra/tui { Event, Frame }
 import ./action { tick }
-import ./arena
 import ./game { Game }
 import ./keys
 import ./picture { Picture }
+import ./stage
 
 // After a stall, the game makes up this many ticks at most, so that no exchange goes by unseen.
 const most_ticks_at_once = 5
@@ -32,7 +32,7 @@ pub fn show(edit app: App) {
 
 fn draw(edit frame: Frame, app: App) {
   var scene = Picture.new(frame.columns, frame.rows)
-  arena.draw(edit scene, cheer: if app.game.scene is :finish { app.game.age } else { 0 })
+  stage.draw(edit scene, app.game)
   scene.show(edit frame, 0, app.palette)
 }
 

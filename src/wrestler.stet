@@ -31,6 +31,8 @@ pub data Wrestler {
   slide: Int = 0,
   sway: Int = 0,
   action: Action = Action.charge(),
+  // Whether his latest stumble has carried him past his opponent.
+  has_run_past: Bool = false,
 }
 
 pub fn gap(one: Wrestler, other: Wrestler) -> Int { -(one.position + other.position) }
@@ -49,8 +51,17 @@ pub fn Wrestler.jolted(self, slide: Int, sway: Int) -> Wrestler {
 
 // The same body, measured the other way, for when his opponent is suddenly behind him.
 pub fn Wrestler.turned(self) -> Wrestler {
-  Wrestler { ..self, position: -@position, lean: -@lean, slide: -@slide, sway: -@sway }
+  Wrestler {
+    ..self,
+    position: -@position,
+    lean: -@lean,
+    slide: -@slide,
+    sway: -@sway,
+    has_run_past: not @has_run_past,
+  }
 }
+
+pub fn Wrestler.has_back_turned(self) -> Bool { @has_run_past and @action.stance is :stumble }
 
 // One tick of sliding, swaying and finding his feet, with the opponent `distance` away.
 pub fn Wrestler.moved(self, distance: Int) -> Wrestler {
