@@ -56,8 +56,14 @@ fn ground_given(target: Wrestler, force: Int) -> Int {
 // The wrestler after both his own strike and his opponent's, if either lands at this tick.
 pub fn settled(man: Wrestler, opponent: Wrestler) -> Wrestler {
   var next = man
-  if strike(man, opponent) is some(made) { next = after_making(next, made, opponent) }
-  if strike(opponent, man) is some(taken) { next = after_taking(next, taken, opponent) }
+  if strike(man, opponent) is some(made) {
+    next = Wrestler { ..after_making(next, made, opponent), last_blow: :made(made) }
+  }
+
+  if strike(opponent, man) is some(taken) and taken is not :missed_shove | :missed_pull {
+    next = Wrestler { ..after_taking(next, taken, opponent), last_blow: :taken(taken) }
+  }
+
   next
 }
 

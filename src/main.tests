@@ -16,7 +16,7 @@ test "q quits, and the terminal is put back" {
   Stdin.after(1s, "w")
   Stdin.after(2s, "q")
   expect main() == 0 and Terminal.mode is :normal
-  expect Stdout.out.contains("Red")
+  expect Stdout.out.contains("RED")
 }
 
 test "Ctrl-C isn't a success" {

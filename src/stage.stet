@@ -51,9 +51,7 @@ fn look_at(shot: Shot, side: Side) -> Look {
 
 fn figure(state: Game, shot: Shot, side: Side) -> Figure {
   man = shot.bout.wrestler(side)
-
-  // A stumbler is drawn the way that he's running, even when he has gone past his opponent.
-  body = if man.has_back_turned() { man.turned() } else { man }
+  body = man.as_he_faces()
   facing = F64(heading(shot.bout, side) * if man.has_back_turned() { -1 } else { 1 })
   position = F64(body.position) / 1000.0 - setback
 

@@ -6,6 +6,7 @@ import ./action { tick }
 import ./game { Game }
 import ./keys
 import ./picture { Picture }
+import ./scoreboard
 import ./stage
 
 // After a stall, the game makes up this many ticks at most, so that no exchange goes by unseen.
@@ -22,18 +23,15 @@ pub data App {
 pub fn show(edit app: App) {
   ui.intercept_keys(event => handle(edit app, event))
   if ui.every("tick", tick) { catch_up(edit app) }
-
-  shown = app.game.shot().bout
-  ui.label("{app.game.scene} {app.game.wins.red}-{app.game.wins.blue}")
-  ui.label("Red: {shown.red.action.stance}")
-  ui.label("Blue: {shown.blue.action.stance}")
   ui.canvas((edit frame) => draw(edit frame, app))
 }
 
 fn draw(edit frame: Frame, app: App) {
-  var scene = Picture.new(frame.columns, frame.rows)
+  rows = max(frame.rows - scoreboard.rows_above - scoreboard.rows_below, 0)
+  var scene = Picture.new(frame.columns, rows)
   stage.draw(edit scene, app.game)
-  scene.show(edit frame, 0, app.palette)
+  scene.show(edit frame, scoreboard.rows_above, app.palette)
+  scoreboard.draw(edit frame, app.game)
 }
 
 // The game goes by the clock and not by frames, so it keeps its pace on a terminal that's slow.

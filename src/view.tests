@@ -72,3 +72,34 @@ test "a screen of any size can be drawn" (columns: u8, rows: u8) {
   var screen = Screen.new(Int(columns), Int(rows))
   expect screen.frame().columns == Int(columns)
 }
+
+fn Screen.shows(edit self, text: Str) -> Bool { @frame().text().contains(text) }
+
+test "the first screen has both players' keys" {
+  var screen = Screen.new()
+  expect screen.shows("W shove  S pull  A brace  D sidestep")
+  expect screen.shows("L sidestep  J brace  K pull  I shove")
+  expect screen.shows("Space: start")
+}
+
+test "the screen shows a queued move" {
+  var screen = squared_up()
+  screen.press("w")
+  screen.wait(500ms)
+  screen.press("s")
+  expect screen.shows("recovering next pull")
+}
+
+test "a bout is won, explained and replayed" {
+  var screen = squared_up()
+  for _ in 0..45 {
+    screen.press("\x1b[A")
+    screen.wait(100ms)
+  }
+
+  expect screen.shows("Red takes a shove and") and screen.shows("○ ○ ●  BLUE")
+  screen.wait(2s)
+  expect screen.shows("Slow replay")
+  screen.wait(6s)
+  expect screen.shows("Space: next bout")
+}

@@ -3,6 +3,7 @@
 // Everything is measured in the direction of his opponent, so nothing here knows left from right.
 // Distances are in millimetres.
 import ./action { Action }
+import ./clash { Strike }
 
 pub const ring_radius = 2275
 
@@ -23,6 +24,8 @@ const top_speed = 100
 // A brace leans into the shove that it expects, which is what leaves it open to a pull.
 const braced_lean = 300
 
+pub type Blow = made(Strike) | taken(Strike)
+
 pub data Wrestler {
   // 0 is the middle of the ring, and the straw behind him is at -ring_radius.
   position: Int = starting_position,
@@ -33,6 +36,8 @@ pub data Wrestler {
   action: Action = Action.charge(),
   // Whether his latest stumble has carried him past his opponent.
   has_run_past: Bool = false,
+  // This is only for the commentary and the picture.
+  last_blow: Blow? = none,
 }
 
 pub fn gap(one: Wrestler, other: Wrestler) -> Int { -(one.position + other.position) }
@@ -62,6 +67,11 @@ pub fn Wrestler.turned(self) -> Wrestler {
 }
 
 pub fn Wrestler.has_back_turned(self) -> Bool { @has_run_past and @action.stance is :stumble }
+
+// The same body, measured the way that he's looking, which for a stumbler is the way that he runs.
+pub fn Wrestler.as_he_faces(self) -> Wrestler {
+  if @has_back_turned() { @turned() } else { self }
+}
 
 // One tick of sliding, swaying and finding his feet, with the opponent `distance` away.
 pub fn Wrestler.moved(self, distance: Int) -> Wrestler {

@@ -28,11 +28,11 @@ fn main() {
   :started(child) = exec.start(program, options) else panic("it didn't start")
   terminal = Exec.stream(child, :input) else panic("it has no terminal")
   var screen = tui.Pane.new(80, 24, 0)
-  wait_for(terminal, edit screen, "title")
+  wait_for(terminal, edit screen, "Space: start")
   terminal.add(" ".bytes)
-  wait_for(terminal, edit screen, "Red: ready")
+  wait_for(terminal, edit screen, "ready")
   terminal.add("w".bytes)
-  wait_for(terminal, edit screen, "shove")
+  wait_for(terminal, edit screen, "winding up")
   terminal.add("\x1bq".bytes)
 
   // Read to the end, since it can't end while the terminal's buffer is full.

@@ -1,0 +1,69 @@
+// What the screen says in words.
+import ./action { Stance }
+import ./bout { Bout }
+import ./game { Game }
+import ./wrestler { Blow, Wrestler }
+
+const advice = "Brace or sidestep a shove. Pull a man who leans in. Shove one who pulls."
+
+// The line under the ring.
+pub fn caption(state: Game) -> Text {
+  match state.scene {
+    :title | :crouch => advice
+    :fight => ""
+    :finish | :replay | :score => ending(state.bout)
+  }
+}
+
+// What Space would do, or what else is going on.
+pub fn prompt(state: Game) -> Str {
+  if state.is_paused { return "Space: go on   Q: quit" }
+
+  match state.scene {
+    :title => "Space: start   Q: quit"
+    :crouch | :fight => "Esc: pause"
+    :finish => ""
+    :replay => "Slow replay   Space: skip"
+    :score if state.champion() is not none => "Space: new match   Esc: pause"
+    :score if state.bout.verdict() == :dead_heat => "Space: fight it again"
+    :score => "Space: next bout   Esc: pause"
+  }
+}
+
+pub table doing(stance: Stance) -> Str {
+  :ready             => "ready"
+  :charge            => "charging"
+  :rebound           => "reeling"
+  :stumble           => "stumbling"
+  :windup(_)         => "winding up"
+  :active(:shove)    => "SHOVE!"
+  :active(:pull)     => "PULL!"
+  :active(:brace)    => "BRACED"
+  :active(:sidestep) => "ASIDE"
+  :recovery(_)       => "recovering"
+}
+
+fn ending(bout: Bout) -> Text {
+  verdict = bout.verdict() else panic("a bout with no verdict has no ending")
+  :won(winner) = verdict else return "They went together, so nobody scores."
+
+  loser = bout.wrestler(winner.other())
+  "{winner.other().title} {cause(loser.last_blow)} and {fate(loser.as_he_faces())}."
+}
+
+fn cause(blow: Blow?) -> Str {
+  match blow {
+    some(:taken(:shove(_))) => "takes a shove"
+    some(:taken(:pull(_))) => "is pulled off balance"
+    some(:made(:dodged_shove)) => "shoves into a sidestep"
+    some(:made(:blocked_shove(_))) => "bounces off a brace"
+    some(:made(:shove(_) | :missed_shove)) => "overreaches"
+    some(:made(:pull(_) | :missed_pull)) => "pulls once too often"
+    some(:taken(_)) | none => "loses his footing"
+  }
+}
+
+fn fate(man: Wrestler) -> Str {
+  if man.is_out() { return "goes over the straw" }
+  if man.lean > 0 { "falls on his face" } else { "lands on his back" }
+}

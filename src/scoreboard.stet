@@ -1,0 +1,101 @@
+// The rows of text above and below the picture. Each player's part is at his end of the keyboard.
+import extra/tui { Frame, Run, Style }
+import ./action { Action, Move }
+import ./bout { Bout }
+import ./commentary
+import ./game { Game }
+import ./keys
+import ./side { Side }
+import ./stage
+import ./wrestler
+
+pub const rows_above = 1
+pub const rows_below = 3
+
+// Below this width the two lists of keys wouldn't fit side by side, so they're shortened.
+const roomy_columns = 80
+
+// The balance meter has this many cells on each side of upright.
+const meter_reach = 5
+
+table color(side: Side) -> tui.Color {
+  :red  => :numbered(203)
+  :blue => :numbered(75)
+}
+
+pub fn draw(edit frame: Frame, state: Game) {
+  shown = state.shot().bout
+  put_centred(edit frame, 0, commentary.prompt(state), Style { bold: state.scene is not :fight })
+  put_centred(edit frame, frame.rows - 3, commentary.caption(state), Style { bold: true })
+  for side in Side.all {
+    action = shown.wrestler(side).action
+    put_at_end(edit frame, 0, side, score(side, state.wins.of(side)))
+    put_at_end(
+      edit frame,
+      frame.rows - 1,
+      side,
+      key_list(side, action, frame.columns >= roomy_columns),
+    )
+    if state.scene is :fight | :replay {
+      put_at_end(edit frame, frame.rows - 2, side, [balance_meter(shown, side)] + status(action))
+    }
+  }
+}
+
+fn put_centred(edit frame: Frame, row: Int, text: Str, style: Style) {
+  frame.put(max((frame.columns - text.char_count()) / 2, 0), row, text, style)
+}
+
+// Lays the runs out inward from the player's edge of the screen.
+fn put_at_end(edit frame: Frame, row: Int, side: Side, runs: [Run]) {
+  var used = 1
+  for run in runs {
+    width = run.text.char_count()
+    frame.put(
+      if side is :red { used } else { frame.columns - used - width },
+      row,
+      run.text,
+      run.style,
+    )
+    used += width + 1
+  }
+}
+
+fn score(side: Side, wins: Int) -> List<Run> {
+  style = Style { color: color(side), bold: true }
+  marks =
+    List.filled_by(game.wins_needed, at => Run { text: if at < wins { "●" } else { "○" }, style })
+  [Run { text: " {side.title.upper_ascii()} ", style: Style { ..style, reverse: true } }] + marks
+}
+
+// The key of the move under way is lit, and that of the next is underlined.
+fn key_list(side: Side, action: Action, is_roomy: Bool) -> List<Run> {
+  Move.all.map(move => {
+    letter = keys.letter(side, move)
+    text = if is_roomy { "{letter} {move.name} " } else { "{letter} {move.name[..2]}" }
+    is_next = action.queued == move
+    Run {
+      text,
+      style: Style { color: color(side), reverse: action.is_making(move), underline: is_next },
+    }
+  })
+}
+
+fn status(action: Action) -> List<Run> {
+  style = Style { bold: action.stance is :active(_), dim: action.is_helpless() }
+  var runs: List<Run> = [Run { text: commentary.doing(action.stance).pad_end(10), style }]
+  if action.queued is some(move) { runs.push(Run { text: "next {move.name}" }) }
+  runs
+}
+
+// A bead on a bar, which moves the way that he leans on the screen. At either end he falls.
+fn balance_meter(bout: Bout, side: Side) -> Run {
+  lean = bout.wrestler(side).lean * stage.heading(bout, side)
+  offset = (lean * (meter_reach + 1) / wrestler.falling_lean).clamp(-meter_reach, meter_reach)
+  Run {
+    text: "├{"─".repeat(meter_reach + offset)}●{"─".repeat(meter_reach - offset)}┤",
+    style: Style {
+      color: if offset.abs() >= 4 { :red } else if offset.abs() >= 2 { :yellow } else { :green },
+    },
+  }
+}
