@@ -2,9 +2,26 @@
 import ./action { Stance }
 import ./bout { Bout }
 import ./game { Game }
+import ./side { Side }
 import ./wrestler { Blow, Wrestler }
 
 const advice = "Brace or sidestep a shove. Pull a man who leans in. Shove one who pulls."
+
+// The large letters in front of the ring, and whose win they announce, if anyone's.
+pub fn headline(state: Game) -> (Text, Side?)? {
+  if state.is_paused { return ("PAUSED", none) }
+
+  match (state.scene, state.bout.verdict()) {
+    (:title, _) => ("SUMO FOR TWO", none)
+    (:crouch, _) if state.age >= game.crouch_ticks / 2 => ("READY", none)
+    (:fight, _) if state.age < action.rebound_ticks => ("HAKKEYOI!", none)
+    (:replay, _) => ("REPLAY", none)
+    (:score, _) if state.champion() is some(side) => ("{side.title.upper_ascii()} CHAMPION", side)
+    (:finish | :score, some(:won(side))) => ("{side.title.upper_ascii()} WINS", side)
+    (:finish | :score, some(:dead_heat)) => ("DEAD HEAT", none)
+    else => none
+  }
+}
 
 // The line under the ring.
 pub fn caption(state: Game) -> Text {

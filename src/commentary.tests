@@ -20,3 +20,15 @@ test "the caption says how the bout was lost" {
   expect ending_of(-450, 600, :pull) == "Red is pulled off balance and falls on his face."
   expect ending_of(1300, 0, :shove) == "Blue takes a shove and goes over the straw."
 }
+
+test "a match's headlines name the winner of each bout, and then the champion" {
+  var state = Game.new(), seen = List<Text>()
+  for _ in 0..3000 {
+    if headline(state) is some((text, _)) { seen.push_unique(text) }
+    if state.scene is :title | :score { state.proceed() }
+    state.tap(:blue, :shove)
+    state.tick()
+  }
+
+  expect seen == ["SUMO FOR TWO", "READY", "HAKKEYOI!", "BLUE WINS", "REPLAY", "BLUE CHAMPION"]
+}

@@ -4,36 +4,40 @@
 import colors { ColorSupport }
 import vectors { Vec2, vec2 }
 import extra/tui { Color, Frame, Style }
+import ./lettering
 
 pub type Point = Vec2<F64>
 
 // Each ink has a color for a terminal with 256 and one for a terminal with 16. With no colors at
 // all, only the inks that are lit are drawn.
-pub table Ink | numbered: u8 | basic: Color  | is_lit: Bool {
-  hall        | 237          | :black        | false
-  crowd_coat  | 238          | :black        | false
-  crowd_cloak | 239          | :black        | false
-  crowd_face  | 240          | :black        | false
-  curtain     | 54           | :magenta      | false
-  crest       | 183          | :white        | false
-  clay        | 137          | :yellow       | false
-  clay_wall   | 94           | :black        | false
-  sand        | 180          | :yellow       | false
-  straw       | 229          | :green        | true
-  straw_tie   | 100          | :green        | true
-  chalk       | 231          | :white        | false
-  shadow      | 137          | :yellow       | false
-  pale_skin   | 223          | :numbered(15) | true
-  warm_skin   | 216          | :white        | true
-  tan_skin    | 173          | :numbered(9)  | true
-  dark_skin   | 131          | :numbered(8)  | true
-  outline     | 52           | :black        | false
-  hair        | 16           | :numbered(8)  | true
-  eye         | 16           | :black        | false
-  red         | 196          | :red          | false
-  blue        | 33           | :blue         | false
-  spark       | 226          | :numbered(11) | true
-  grasp       | 120          | :numbered(10) | true
+pub table Ink  | numbered: u8 | basic: Color  | is_lit: Bool {
+  hall         | 237          | :black        | false
+  crowd_coat   | 238          | :black        | false
+  crowd_cloak  | 239          | :black        | false
+  crowd_face   | 240          | :black        | false
+  curtain      | 54           | :magenta      | false
+  crest        | 183          | :white        | false
+  clay         | 137          | :yellow       | false
+  clay_wall    | 94           | :black        | false
+  sand         | 180          | :yellow       | false
+  straw        | 229          | :green        | true
+  straw_tie    | 100          | :green        | true
+  chalk        | 231          | :white        | false
+  shadow       | 137          | :yellow       | false
+  pale_skin    | 223          | :numbered(15) | true
+  warm_skin    | 216          | :white        | true
+  tan_skin     | 173          | :numbered(9)  | true
+  dark_skin    | 131          | :numbered(8)  | true
+  outline      | 52           | :black        | false
+  hair         | 16           | :numbered(8)  | true
+  eye          | 16           | :black        | false
+  red          | 196          | :red          | false
+  blue         | 33           | :blue         | false
+  plate        | 16           | :black        | false
+  red_letters  | 203          | :numbered(9)  | true
+  blue_letters | 75           | :numbered(12) | true
+  spark        | 226          | :numbered(11) | true
+  grasp        | 120          | :numbered(10) | true
 }
 
 // The part of the world that's always in view. A terminal of another shape shows more.
@@ -110,6 +114,25 @@ pub fn Picture.oval(edit self, centre: Point, radii: Point, ink: Ink) {
 pub fn is_in_oval(point: Point, radii: Point) -> Bool {
   vec2(point.x / radii.x, point.y / radii.y).length_squared() <= 1.0
 }
+
+// Writes large capitals across the bottom, on a dark plate. They're left out if they don't fit.
+pub fn Picture.announce(edit self, text: Str, ink: Ink) {
+  rows = lettering.rows(text)
+  zoom = min(max(@height / 48, 1), @width / rows[0].size)
+  if rows.size * zoom * 4 > @height { return }
+
+  left = (@width - rows[0].size * zoom) / 2
+  top = @height - rows.size * zoom
+  for row in 0..rows.size * zoom {
+    for column in 0..rows[0].size * zoom {
+      is_ink = rows[row / zoom][column / zoom] == '#'
+      @pixels[(top + row) * @width + left + column] = if is_ink { ink } else { :plate }
+    }
+  }
+}
+
+// Moves the view to the right by this many metres, for whatever is painted next.
+pub fn Picture.pan(edit self, distance: F64) { @origin.x -= (distance * @pixels_per_metre).round() }
 
 // Puts the picture on a frame, starting at the row `top`.
 pub fn Picture.show(self, edit frame: Frame, top: Int, palette: ColorSupport) {

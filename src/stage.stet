@@ -1,9 +1,11 @@
 // The picture of a game at one moment: who stands where, in what pose.
+import vectors { vec2 }
 import ./arena
 import ./bout { Bout }
+import ./commentary
 import ./figure { Figure, Look }
 import ./game { Game, Shot }
-import ./picture { Picture }
+import ./picture { Ink, Picture }
 import ./pose { Pose }
 import ./side { Side }
 import ./wrestler { Wrestler }
@@ -22,10 +24,29 @@ pub fn heading(bout: Bout, side: Side) -> Int {
 }
 
 pub fn draw(edit picture: Picture, state: Game) {
-  arena.draw(edit picture, cheer: if state.scene is :finish { state.age } else { 0 })
-
   shot = state.shot()
   figures = Side.all.map(side => figure(state, shot, side)).sorted_by(shown => -shown.pose.aside)
+  middle = (figures[0].x + figures[1].x) / 2.0
+
+  // The view follows a loser who goes over the edge, or he'd land out of sight.
+  picture.pan(middle * 0.55 * F64(shot.tumble) / F64(game.tumble_ticks))
+  arena.draw(edit picture, cheer: if state.scene is :finish { state.age } else { 0 })
+  draw_wrestlers(edit picture, figures)
+  if shot.tumble == 0 and (has_just_hit(shot.bout.red) or has_just_hit(shot.bout.blue)) {
+    draw_impact(edit picture, middle)
+  }
+
+  if commentary.headline(state) is some((text, winner)) { picture.announce(text, letters(winner)) }
+}
+
+table letters(winner: Side?) -> Ink {
+  some(:red)  => :red_letters
+  some(:blue) => :blue_letters
+  none        => :spark
+}
+
+// The figures come farthest first.
+fn draw_wrestlers(edit picture: Picture, figures: [Figure]) {
   for shown in figures { shown.draw_shadow(edit picture) }
 
   // Face to face, each man's arm is over the other's body. Otherwise the nearer man covers all.
@@ -37,6 +58,25 @@ pub fn draw(edit picture: Picture, state: Game) {
 
   if are_level {
     for shown in figures { shown.draw_arm(edit picture) }
+  }
+}
+
+fn has_just_hit(man: Wrestler) -> Bool {
+  has_landed_shove =
+    man.action.stance == :active(:shove) and man.last_blow is not some(:made(:missed_shove))
+  man.action.age < 5 and (has_landed_shove or man.action.stance is :rebound)
+}
+
+fn draw_impact(edit picture: Picture, x: F64) {
+  centre = vec2(x, 1.15)
+  for ray in 0..8 {
+    way = vec2((F64(ray) * 0.785).cos(), (F64(ray) * 0.785).sin())
+    picture.stroke(
+      centre + way.scale(0.14),
+      centre + way.scale(if ray % 2 == 0 { 0.42 } else { 0.28 }),
+      0.025,
+      :chalk,
+    )
   }
 }
 
@@ -61,7 +101,7 @@ fn figure(state: Game, shot: Shot, side: Side) -> Figure {
     .with_feet_within(-arena.ring_radius - position, arena.ring_radius - position)
 
   tumble = F64(shot.tumble) / F64(game.tumble_ticks)
-  overrun = if body.is_out() { F64(body.position.sign()) * 0.3 * tumble } else { 0.0 }
+  overrun = if body.is_out() { F64(body.position.sign()) * 0.25 * tumble } else { 0.0 }
   shown = match state.scene {
     :title => pose.squat
     :crouch => ritual(F64(state.age) / F64(game.crouch_ticks))
