@@ -1,12 +1,15 @@
 // sumo
 //
-// Sumo for two players at one keyboard.
+// Runs the game on the terminal. This is a loop of its own and not term_ui's, which paints the
+// screen after every key. In a large window, a fast key repeat could outrun that, and leave the
+// other player's taps waiting in line. Here each frame takes all the keys that have arrived.
 import cli
 import io
 import screen_io { ScreenIo }
+import tasks
 import terminal
-import extra/term_ui as ui
-import ./view { App }
+import extra/tui { Display, InputParser }
+import ./app { App }
 
 // Sumo for two players at one keyboard. The keys are shown on the screen.
 data Options is cli.Cli {}
@@ -14,16 +17,81 @@ data Options is cli.Cli {}
 // How long the program has to finish after a signal such as SIGTERM.
 const time_to_stop = 5s
 
-// With `uses_alt`, an Esc would swallow the other player's next tap as Alt and a letter.
-const screen_options = ui.Options { uses_mouse: false, uses_alt: false }
+const read_bytes = 65536
 
-// Takes over the terminal, runs the view until it ends, and then puts the terminal back.
-fn run_on_screen() -> ui.Ending {
+// However long a frame took to draw, the keyboard gets this long before the next.
+const least_listening = 5ms
+
+type Ending = quit | interrupted
+
+type Keyboard { parser: InputParser = InputParser.new(read_bytes), last_read: MonotonicTime }
+
+// The events that arrive by this time, or none if no more will come.
+fn Keyboard.events_until(edit self, deadline: MonotonicTime) -> List<tui.Event>? {
+  while Clock.monotonic() < deadline {
+    match tasks.limit_waits(deadline - Clock.monotonic(), () => ScreenIo.read(read_bytes)) {
+      :bytes(typed) => {
+        @parser.push(typed)
+        @last_read = Clock.monotonic()
+      }
+      :timed_out | :canceled => break
+      :closed | :malformed => return none
+    }
+  }
+
+  // Only a silence tells Esc from the start of an arrow key.
+  if @parser.next_timeout() is some(wait) and Clock.monotonic() - @last_read >= wait {
+    @parser.flush()
+  }
+
+  // If Esc and a letter were read as Alt, an Esc would swallow the other player's next tap.
+  var events = List<tui.Event>()
+  while @parser.next_without_alt() is some(event) { events.push(event) }
+  events
+}
+
+fn play(edit display: Display) -> Ending {
+  start = Clock.monotonic()
+  var app = App.new(), keyboard = Keyboard { last_read: start }
+  while not tasks.is_canceled() {
+    drawing = display.draw(app.frame(ScreenIo.size(), ScreenIo.palette()))
+    if ScreenIo.draw(drawing) is not :done { display.invalidate() }
+
+    if tasks.limit_waits(1ms, () => ScreenIo.wait_for_resize()) is :resized { display.invalidate() }
+
+    deadline = max(start + app.next_tick(), Clock.monotonic() + least_listening)
+    events = keyboard.events_until(deadline) else return :interrupted
+    for event in events {
+      match event {
+        :key(:char('c'), :ctrl) => return :interrupted
+        :key(:char('l'), :ctrl) => display.invalidate()
+        :key(:char('z'), :ctrl) => suspend(edit app, edit display)
+        :key(key, _) => app.press(key)
+        else => {}
+      }
+    }
+
+    if app.has_quit { return :quit }
+    app.catch_up(Clock.monotonic() - start)
+  }
+
+  :interrupted
+}
+
+// The game is left paused, so that it doesn't restart before the players are back at their keys.
+fn suspend(edit app: App, edit display: Display) {
+  app.pause()
+  ScreenIo.write(display.restore())
+  _ = ScreenIo.suspend()
+}
+
+// Takes over the terminal, plays until the game ends, and then puts the terminal back.
+fn run_on_screen() -> Ending {
   (ending, received) = terminal.full_screen(time_to_stop, screen => with ScreenIo = screen.io() {
-    var app = App { palette: ScreenIo.palette() }
-    ui.run(edit app, screen_options, (edit draft, edit provider) => with ui.View = edit provider {
-      view.show(edit draft)
-    })
+    var display = Display.new(tui.Modes { palette: ScreenIo.palette(), narrow_box_chars: true })
+    how = play(edit display)
+    ScreenIo.write(display.restore())
+    how
   })
 
   // If a signal stopped the program, it exits by that signal once main has returned.

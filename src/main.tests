@@ -36,3 +36,33 @@ test "it says so if there's no terminal" {
   Terminal.attached = false
   expect main() == 1 and Log.lines.any(line => line.contains("can't use the terminal"))
 }
+
+// What the terminal showed just before the program left its screen.
+fn last_screen() -> Text {
+  var pane = tui.Pane.new(80, 24, 0)
+  _ = pane.push(Stdout.out.cut_bytes("\x1b[?1049l").0)
+  pane.frame(0).text()
+}
+
+test "a tap in the middle of the other player's flood of keys is acted on at once" {
+  run_as_written()
+  Stdin.after(100ms, " ")
+  Stdin.after(3s, "a".repeat(2000) + each("k", "\x1b[B") + "a".repeat(2000))
+  Stdin.after(3320ms, "\x03")
+  expect main() == 130
+  expect last_screen().contains("BRACED     next brace") and last_screen().contains("PULL!")
+}
+
+test "Esc pauses, with or without a key right behind it" {
+  run_as_written()
+  Stdin.after(100ms, " ")
+  Stdin.after(500ms, each("\x1b", "\x1bi"))
+  Stdin.after(1s, "q")
+  expect main() == 0 and last_screen().contains("Space: go on")
+}
+
+test "the end of the input ends the game" {
+  run_as_written()
+  Stdin.stays_open = false
+  expect main() == 130 and Terminal.mode is :normal
+}

@@ -1,29 +1,22 @@
-// These tests run the view with no terminal.
+// These tests run the game with no terminal.
 
-type Screen { app: App, session: ui.Session }
+type Screen { app: App = App.new(), elapsed: Duration = 0s }
 
-fn Screen.new(columns: Int = 80, rows: Int = 24) -> Screen {
-  var screen = Screen { app: App {}, session: ui.Session.new((columns, rows)) }
-  _ = screen.frame()
-  screen
-}
-
-fn Screen.frame(edit self) -> tui.Frame {
-  @session.render((edit provider) => with ui.View = edit provider { show(edit @app) })
-}
+fn Screen.new() -> Screen { Screen {} }
 
 fn Screen.press(edit self, typed: Str) {
-  @session.send_keys(typed, uses_alt: false)
-  _ = @frame()
+  for letter in typed.chars { @app.press(:char(letter)) }
 }
 
 // Lets time pass, as on a terminal that shows ten frames a second.
 fn Screen.wait(edit self, time: Duration) {
   for _ in 0..time.ms() / 100 {
-    @session.advance(100ms)
-    _ = @frame()
+    @elapsed += 100ms
+    @app.catch_up(@elapsed)
   }
 }
+
+fn Screen.shows(self, text: Str) -> Bool { @app.frame((80, 24), :ansi256).text().contains(text) }
 
 // The opening charge is over, and both wrestlers are free.
 fn squared_up() -> Screen {
@@ -55,28 +48,36 @@ test "a key that's been held makes one more move at most" {
 test "a stall doesn't play the bout out unseen" {
   var screen = squared_up()
   screen.press("w")
-  screen.session.advance(10s)
-  _ = screen.frame()
+  screen.app.catch_up(screen.elapsed + 10s)
   expect screen.app.game.bout.red.action.stance == :windup(:shove)
 }
 
 test "a stray Q doesn't end a bout, but it quits from a pause" {
   var screen = squared_up()
   screen.press("q")
-  expect not screen.session.has_quit()
-  screen.press("\x1bq")
-  expect screen.session.has_quit()
+  expect not screen.app.has_quit
+  screen.app.press(:escape)
+  screen.press("q")
+  expect screen.app.has_quit
 }
 
-test "a screen of any size can be drawn" (columns: u8, rows: u8) {
-  var screen = Screen.new(Int(columns), Int(rows))
-  expect screen.frame().columns == Int(columns)
-}
+test "a screen of any size can be drawn, at any point in a bout" (
+  columns: u8,
+  rows: u8,
+  tenths: u8,
+) {
+  var screen = squared_up()
+  for _ in 0..Int(tenths) / 2 {
+    screen.press("w")
+    screen.wait(100ms)
+  }
 
-fn Screen.shows(edit self, text: Str) -> Bool { @frame().text().contains(text) }
+  frame = screen.app.frame((Int(columns), Int(rows)), :ansi256)
+  expect frame.columns == Int(columns) and frame.rows == Int(rows)
+}
 
 test "the first screen has both players' keys" {
-  var screen = Screen.new()
+  screen = Screen.new()
   expect screen.shows("W shove  S pull  A brace  D sidestep")
   expect screen.shows("L sidestep  J brace  K pull  I shove")
   expect screen.shows("Space: start")
@@ -93,7 +94,7 @@ test "the screen shows a queued move" {
 test "a bout is won, explained and replayed" {
   var screen = squared_up()
   for _ in 0..45 {
-    screen.press("\x1b[A")
+    screen.app.press(:up)
     screen.wait(100ms)
   }
 

@@ -1,0 +1,56 @@
+// The game as the terminal meets it: what each key does, how time passes, and what's on the screen.
+// There are no ports here, so the caller says what time it is.
+import colors { ColorSupport }
+import extra/tui { Frame, Key }
+import ./action { tick }
+import ./game { Game }
+import ./keys
+import ./picture { Picture }
+import ./scoreboard
+import ./stage
+
+// After a stall, the game makes up this many ticks at most, so that no exchange goes by unseen.
+const most_ticks_at_once = 5
+
+pub type App {
+  game: Game = Game.new(),
+  // How many ticks of the clock have been dealt with.
+  ticks: Int = 0,
+  pub readonly has_quit: Bool = false,
+}
+
+pub fn App.new() -> App { App {} }
+
+// The game goes by the clock and not by frames, so it keeps its pace on a terminal that's slow.
+pub fn App.catch_up(edit self, elapsed: Duration) {
+  due = elapsed.ms() / tick.ms()
+  for _ in 0..min(due - @ticks, most_ticks_at_once) { @game.tick() }
+  @ticks = due
+}
+
+// When the next tick is due, counted from the start as `elapsed` is.
+pub fn App.next_tick(self) -> Duration { tick * (@ticks + 1) }
+
+pub fn App.press(edit self, key: Key) {
+  match key {
+    :char(' ') => @game.proceed()
+    :escape => @game.toggle_pause()
+    // Q is next to Red's keys, so it mustn't work while anybody could be mashing them.
+    :char('q' | 'Q') => if @game.is_paused or @game.scene is :title { @has_quit = true }
+    else => if keys.tap_for(key) is some(tap) { @game.tap(tap.side, tap.move) }
+  }
+}
+
+pub fn App.pause(edit self) {
+  if not @game.is_paused { @game.toggle_pause() }
+}
+
+pub fn App.frame(self, size: (Int, Int), palette: ColorSupport) -> Frame {
+  var frame = Frame.new(size)
+  rows = max(frame.rows - scoreboard.rows_above - scoreboard.rows_below, 0)
+  var scene = Picture.new(frame.columns, rows)
+  stage.draw(edit scene, @game)
+  scene.show(edit frame, scoreboard.rows_above, palette)
+  scoreboard.draw(edit frame, @game)
+  frame
+}
