@@ -104,3 +104,9 @@ test "a bout is won, explained and replayed" {
   screen.wait(6s)
   expect screen.shows("Space: next bout")
 }
+
+test "a narrow screen keeps both meters and both lists of keys" {
+  text = squared_up().app.frame((44, 12), :no_color).text()
+  expect text.contains("├─────●─────┤                ├─────●─────┤")
+  expect text.contains("W sh S pu A br D si    L si J br K pu I sh")
+}

@@ -27,7 +27,7 @@ pub fn draw(edit picture: Picture, cheer: Int) {
 
 fn mound(point: Point, straw_width: F64) -> Ink? {
   if point.y > mound_back or point.y < mound_front - 0.6 { return none }
-  if point.x.abs() > 2.95 - point.y * 0.3 { return none }
+  if point.x.abs() > 3.3 - point.y * 0.3 { return none }
   if point.y < mound_front { return :clay_wall }
 
   inner = vec2(ring_radius - straw_width * 0.5, ring_depth - straw_width * 0.7)

@@ -26,7 +26,7 @@ pub table Ink  | numbered: u8 | basic: Color  | is_lit: Bool {
   shadow       | 137          | :yellow       | false
   pale_skin    | 223          | :numbered(15) | true
   warm_skin    | 216          | :white        | true
-  tan_skin     | 173          | :numbered(9)  | true
+  tan_skin     | 173          | :numbered(8)  | true
   dark_skin    | 131          | :numbered(8)  | true
   outline      | 52           | :black        | false
   hair         | 16           | :numbered(8)  | true

@@ -12,7 +12,7 @@ import ./wrestler
 pub const rows_above = 1
 pub const rows_below = 3
 
-// Below this width the two lists of keys wouldn't fit side by side, so they're shortened.
+// Below this width the two players' words wouldn't fit side by side, so they're shortened.
 const roomy_columns = 80
 
 // The balance meter has this many cells on each side of upright.
@@ -25,19 +25,16 @@ table color(side: Side) -> tui.Color {
 
 pub fn draw(edit frame: Frame, state: Game) {
   shown = state.shot().bout
+  is_roomy = frame.columns >= roomy_columns
   put_centred(edit frame, 0, commentary.prompt(state), Style { bold: state.scene is not :fight })
   put_centred(edit frame, frame.rows - 3, commentary.caption(state), Style { bold: true })
   for side in Side.all {
     action = shown.wrestler(side).action
     put_at_end(edit frame, 0, side, score(side, state.wins.of(side)))
-    put_at_end(
-      edit frame,
-      frame.rows - 1,
-      side,
-      key_list(side, action, frame.columns >= roomy_columns),
-    )
+    put_at_end(edit frame, frame.rows - 1, side, key_list(side, action, is_roomy))
     if state.scene is :fight | :replay {
-      put_at_end(edit frame, frame.rows - 2, side, [balance_meter(shown, side)] + status(action))
+      words = if is_roomy { status(action) } else { List<Run>() }
+      put_at_end(edit frame, frame.rows - 2, side, [balance_meter(shown, side)] + words)
     }
   }
 }
