@@ -1,15 +1,21 @@
-// Types into the built program, PROGRAM, on a terminal of its own, and checks what it draws.
-//
-// Keep this to starting, a key or two and quitting. Test whole screens with a ui.Session.
+// Plays a bout on the built program, PROGRAM, in a large terminal and under a flood of keys.
 import exec
 import net
 import settings
 import tasks
 import extra/tui
 
+const columns = 240
+const rows = 65
+
 // Plays the program's output on `screen`, which is a terminal emulator, until that shows `text`.
-fn wait_for(terminal: net.Conn, edit screen: tui.Pane, text: Str) {
+// It types `keys` again after each piece of output.
+fn wait_for(terminal: net.Conn, edit screen: tui.Pane, text: Str, keys: Str = "") {
+  give_up = Clock.monotonic() + 45s
   while not screen.frame(0).text().contains(text) {
+    if Clock.monotonic() > give_up { panic("it never showed {text}") }
+
+    terminal.add(keys.bytes)
     output = tasks.limit_waits(10s, () => terminal.next()) catch _ { none }
     _ = screen.push(output else panic("it didn't show {text}, but {screen.frame(0).text()}"))
   }
@@ -20,19 +26,21 @@ fn main() {
   options = exec.Start {
     input: :terminal,
     output: :terminal,
-    rows: 24,
-    columns: 80,
+    rows,
+    columns,
     input_permit: exec.any_input(),
   }
 
   :started(child) = exec.start(program, options) else panic("it didn't start")
   terminal = Exec.stream(child, :input) else panic("it has no terminal")
-  var screen = tui.Pane.new(80, 24, 0)
+  var screen = tui.Pane.new(columns, rows, 0)
   wait_for(terminal, edit screen, "Space: start")
   terminal.add(" ".bytes)
-  wait_for(terminal, edit screen, "ready")
-  terminal.add("w".bytes)
-  wait_for(terminal, edit screen, "winding up")
+
+  // Red's bracing can't end a bout, so there's a replay only if Blue's pulls get through.
+  wait_for(terminal, edit screen, "Slow replay", keys: "a".repeat(100) + "k" + "a".repeat(100))
+  terminal.add(" ".bytes)
+  wait_for(terminal, edit screen, "Space: next bout")
   terminal.add("\x1bq".bytes)
 
   // Read to the end, since it can't end while the terminal's buffer is full.
