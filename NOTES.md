@@ -10,3 +10,14 @@
 4. **Every move has its whole windup and then a helpless recovery.** No tap cuts either short.
 5. **I lose a bout only by stepping out or falling, and always if I do so first.** If we both do at once, nobody scores and we fight again.
 6. **The replay shows what really happened,** and changes nothing.
+
+## Other rules
+- The opening charge is automatic and even. Taps during the crouch are dropped, and one during the charge is the first move after it.
+- A tick is 20 ms, so a dead heat means losing within the same 20 ms.
+- A wrestler is out when his middle passes the straw. With his heels on it, a shove moves him half as far and tips him further.
+- A brace or a sidestep stops one shove, and its recovery then starts at once. A sidestep also makes a pull miss.
+- A stumble can leave the wrestlers at each other's ends. Their keys and their parts of the scoreboard stay where they were.
+- A bout has no time limit.
+- The replay is the last second and a half and the fall, at a third of the speed. The game then waits for Space.
+- Letters work in either case. Q quits only on the title screen or in a pause, since it's next to Red's keys.
+- If the terminal stalls, the game loses that time, apart from a tenth of a second. After Ctrl-Z it comes back paused.
