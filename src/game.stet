@@ -47,7 +47,11 @@ pub fn Game.tap(edit self, side: Side, move: Move) {
   if @scene is :fight and not @is_paused { @bout = @bout.tapped(side, move) }
 }
 
-pub fn Game.toggle_pause(edit self) { @is_paused = not @is_paused }
+pub fn Game.toggle_pause(edit self) {
+  claim identical(self, Game { ..old self, is_paused: not old @is_paused })
+
+  @is_paused = not @is_paused
+}
 
 // Ends a pause, or moves on from a scene that's waiting or may be skipped.
 pub fn Game.proceed(edit self) {
