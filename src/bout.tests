@@ -117,6 +117,16 @@ test "a pull topples a man who's leaning in, and not one who's upright" {
   expect bout.verdict() == :won(:red) and bout.blue.has_fallen()
 }
 
+test "a pull from a man who's far back on his heels doesn't push the other over" {
+  pulling = squared_up().tapped(:red, :pull).after(Move.pull.windup - 1).tapped(:blue, :shove)
+  bout = Bout {
+    red: Wrestler { ..pulling.red, lean: -790 },
+    blue: Wrestler { ..pulling.blue, lean: -998 },
+  }
+
+  expect bout.after(10).verdict() is none and bout.after(10).blue.lean > -998
+}
+
 test "a pull with no room behind steps out" {
   bout = squared_up(-2100).tapped(:red, :pull).after(60)
   expect bout.verdict() == :won(:blue) and bout.red.is_out()

@@ -44,8 +44,11 @@ fn shove_force(attacker: Wrestler, target: Wrestler) -> Int {
 
 // A pull uses the target's own lean against him, and is weak from a man who's on his heels.
 fn pull_force(attacker: Wrestler, target: Wrestler) -> Int {
+  // However weak it is, a pull never tips a man backward.
+  claim result >= 0
+
   force = 220 + max(target.lean, 0) * 3 / 4 + min(attacker.lean, 0) / 3
-  if target.action.stance == :active(:brace) { force + 200 } else { force }
+  max(if target.action.stance == :active(:brace) { force + 200 } else { force }, 0)
 }
 
 // How far a shove drives a wrestler. With his heels on the straw he gives half the ground.
