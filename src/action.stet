@@ -28,6 +28,13 @@ pub type Stance =
 
 // How many ticks a stance lasts. A wrestler who's ready is free again at every tick.
 pub fn Stance.length(self) -> Size {
+  // The claims about timing count by this function, so these tie it to the table of moves.
+  claim if self is :windup(move) { result == move.windup }
+  claim if self is :recovery(move) { result == move.recovery }
+
+  // A shove that's stopped never leaves a man free sooner than one that lands.
+  claim if self is :rebound | :stumble { result >= Move.shove.active + Move.shove.recovery }
+
   match self {
     :ready => 1
     :windup(move) => move.windup

@@ -54,7 +54,7 @@ pub fn Bout.stepped(self) -> Bout {
     }
   }
 
-  // No clash cuts a windup or a recovery short.
+  // No clash cuts a windup or a recovery short, or makes one last longer.
   claim every side: Side {
     runs_its_course(@wrestler(side).action, result.wrestler(side).action)
   }
@@ -62,13 +62,31 @@ pub fn Bout.stepped(self) -> Bout {
   @moved().facing_each_other().kept_apart().advanced().clashed()
 }
 
+// Every way that a stance may go on from one tick to the next.
 spec fn runs_its_course(before: Action, after: Action) -> Bool {
-  is_unfinished = before.age + 1 < before.stance.length()
-  match before.stance {
-    :active(move) => after.is_helpless() or after.stance == :active(move)
-    _ if is_unfinished => after.stance == before.stance and after.age == before.age + 1
-    :windup(move) => after.is_helpless() or after.stance == :active(move)
-    else => after.stance is not :active(_)
+  if before.age + 1 < before.stance.length() {
+    goes_on = after.stance == before.stance and after.age == before.age + 1
+    return match before.stance {
+      // A defence that has stopped a shove is over early, but still has its whole recovery.
+      :active(move) if move is :brace | :sidestep =>
+        goes_on or (after.stance == :recovery(move) and after.age == 0)
+      else => goes_on
+    }
+  }
+
+  after.age == 0 and match before.stance {
+    :charge => after.stance is :rebound
+    :windup(:shove) => after.stance is :active(:shove) | :rebound | :stumble
+    :windup(:pull) => after.stance is :active(:pull)
+    // A defence may stop a shove at its very first tick.
+    :windup(move) => after.stance == :active(move) or after.stance == :recovery(move)
+    :active(move) => after.stance == :recovery(move)
+    // He's free, so a move that's waiting starts at this very tick.
+    :ready | :recovery(_) | :rebound | :stumble => if before.queued is some(move) {
+      after.stance == :windup(move)
+    } else {
+      after.stance is :ready
+    }
   }
 }
 
