@@ -59,7 +59,83 @@ pub fn Bout.stepped(self) -> Bout {
     runs_its_course(@wrestler(side).action, result.wrestler(side).action)
   }
 
+  // Where this tick would leave them if nobody struck.
+  spec untouched = @moved().facing_each_other().kept_apart()
+  spec is_in_reach = gap(untouched.red, untouched.blue) <= clash.reach
+
+  // Nobody is jolted, except at the tick when a shove or a pull has had its whole windup.
+  claim if not is_striking(@red.action) and not is_striking(@blue.action) {
+    every side: Side {
+      result.wrestler(side)
+          == Wrestler { ..untouched.wrestler(side), action: @wrestler(side).action.advanced() }
+        and result.wrestler(side).slide.abs() <= @wrestler(side).slide.abs()
+        and result.wrestler(side).sway.abs() <= @wrestler(side).sway.abs()
+    }
+  }
+
+  // A shove is stopped by a brace or a sidestep that's up at that tick, and by nothing else.
+  claim every side: Side {
+    if ends_windup(@wrestler(side).action, :shove) {
+      (result.wrestler(side).action.stance is :rebound)
+          == (is_in_reach and is_up(@wrestler(side.other()).action, :brace))
+        and (result.wrestler(side).action.stance is :stumble)
+          == (is_in_reach and is_up(@wrestler(side.other()).action, :sidestep))
+    }
+  }
+
+  // A blow lands on a man in reach who neither stops it nor strikes at the same tick.
+  claim every side: Side {
+    every blow: Move {
+      if is_in_reach
+          and ends_windup(@wrestler(side.other()).action, blow)
+          and is_open_to(@wrestler(side).action, blow) {
+        has_taken(blow, untouched.wrestler(side), result.wrestler(side))
+      }
+    }
+  }
+
+  // So a man who's recovering is helpless up to his last tick, whatever he has tapped.
+  claim every side: Side {
+    every blow in [Move.shove, Move.pull] {
+      if is_in_reach
+          and ends_windup(@wrestler(side.other()).action, blow)
+          and @wrestler(side).action.stance is :recovery(_) | :rebound | :stumble {
+        has_taken(blow, untouched.wrestler(side), result.wrestler(side))
+      }
+    }
+  }
+
   @moved().facing_each_other().kept_apart().advanced().clashed()
+}
+
+// Whether the coming tick completes this move's windup.
+spec fn ends_windup(action: Action, move: Move) -> Bool {
+  action.stance == :windup(move) and action.age + 1 == move.windup
+}
+
+spec fn is_striking(action: Action) -> Bool {
+  ends_windup(action, :shove) or ends_windup(action, :pull)
+}
+
+// Whether this defence is in force at the coming tick.
+spec fn is_up(action: Action, defence: Move) -> Bool {
+  ends_windup(action, defence)
+    or (action.stance == :active(defence) and action.age + 1 < defence.active)
+}
+
+spec fn is_open_to(action: Action, blow: Move) -> Bool {
+  not is_striking(action)
+    and not is_up(action, :sidestep)
+    and (blow is :pull or (blow is :shove and not is_up(action, :brace)))
+}
+
+// A shove drives and tips a man backward. A pull drags him forward, but may be too weak to tip him.
+spec fn has_taken(blow: Move, before: Wrestler, after: Wrestler) -> Bool {
+  if blow is :shove {
+    after.slide < before.slide and after.sway < before.sway
+  } else {
+    after.slide > before.slide and after.sway >= before.sway
+  }
 }
 
 // Every way that a stance may go on from one tick to the next.

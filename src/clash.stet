@@ -4,7 +4,7 @@
 // footing decide by how much.
 import ./wrestler { Wrestler, gap }
 
-const reach = 1350
+pub const reach = 1350
 
 // How far a shove tips the shover forward. One shove after another adds up to overcommitting.
 const shove_commitment = 300
