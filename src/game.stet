@@ -1,6 +1,6 @@
 // A match: its scenes, its score, and the replay of each bout.
 import ./action { Move }
-import ./bout { Bout }
+import ./bout { Bout, is_standing_in_ring }
 import ./side { Side }
 
 pub const wins_needed = 3
@@ -33,6 +33,17 @@ pub type Game {
   // The bout at each of its latest ticks, oldest first.
   tape: List<Bout> = [],
 }
+  // Every bout starts from the same even crouch.
+  claim if @scene is :title | :crouch { @bout == Bout {} }
+  // A bout is over exactly when somebody is out or down.
+  claim (@scene is :title | :crouch | :fight)
+    == (is_standing_in_ring(@bout.red) and is_standing_in_ring(@bout.blue))
+  // There's no way out of a bout but to fight it to its end.
+  claim every pub method except [tap, tick] {
+    if old @scene is :crouch | :fight {
+      identical(self, Game { ..old self, is_paused: @is_paused })
+    }
+  }
 
 pub fn Game.new() -> Game { Game {} }
 
@@ -59,6 +70,15 @@ pub fn Game.proceed(edit self) {
   claim @wins == old @wins
     or ((old @wins.red >= wins_needed or old @wins.blue >= wins_needed) and @wins == Wins {})
 
+  // Ending a pause does nothing else.
+  claim if old @is_paused { identical(self, Game { ..old self, is_paused: false }) }
+  claim not @is_paused
+
+  claim if not old @is_paused and old @scene is :title | :score { @scene is :crouch and @age == 0 }
+  claim if not old @is_paused and old @scene is :finish | :replay {
+    @scene is :score and @bout == old @bout and @wins == old @wins
+  }
+
   if @is_paused { return @toggle_pause() }
 
   match @scene {
@@ -69,13 +89,14 @@ pub fn Game.proceed(edit self) {
 }
 
 fn Game.start_bout(edit self) {
-  if @champion() is not none { @wins = Wins {} }
-  @bout = Bout {}
-  @tape.clear()
-  @enter(:crouch)
+  self = Game { scene: :crouch, wins: if @champion() is none { @wins } else { Wins {} } }
 }
 
 fn Game.enter(edit self, scene: Scene) {
+  proved require (@scene, scene) is (:crouch, :fight)
+    | (:finish, :replay)
+    | (:finish | :replay, :score)
+
   @scene = scene
   @age = 0
 }
@@ -93,6 +114,9 @@ pub fn Game.tick(edit self) {
         + if is_fighting and @bout.verdict() == some(:won(side)) { 1 } else { 0 }
   }
 
+  // Time stands still in a pause, and never starts or ends one.
+  claim if old @is_paused { identical(self, old self) } else { not @is_paused }
+
   if @is_paused { return }
 
   @age += 1
@@ -106,6 +130,8 @@ pub fn Game.tick(edit self) {
 }
 
 fn Game.fight(edit self) {
+  proved require @scene is :fight
+
   @bout = @bout.stepped()
   @tape.push(@bout)
   if @tape.size > tape_ticks { @tape.remove(0) }
@@ -117,7 +143,9 @@ fn Game.fight(edit self) {
     :dead_heat => {}
   }
 
-  @enter(:finish)
+  // This can't call `enter`, since Game's claims don't hold until the scene has changed.
+  @scene = :finish
+  @age = 0
 }
 
 fn Game.replay_ticks(self) -> Int { (@tape.size + tumble_ticks) * replay_slowness }

@@ -74,6 +74,18 @@ test "taps before the charge and during a pause are dropped" {
   expect game.scene is :fight and not game.is_paused and game.bout == Bout {}
 }
 
+test "Space is no escape from a bout" {
+  var game = Game.new()
+  game.proceed()
+  for _ in 0..1000 {
+    if game.scene is :crouch | :fight { game.proceed() }
+    game.tap(:red, :shove)
+    game.tick()
+  }
+
+  expect game.scene is :score and game.wins == Wins { red: 1 }
+}
+
 // Plays a bout of random taps, and returns it as it was after each tick.
 fn Game.play_at_random(edit self, seed: u64) -> List<Bout> {
   var rng = random.new(seed), seen = List<Bout>()
