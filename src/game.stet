@@ -38,6 +38,10 @@ pub type Game {
   // A bout is over exactly when somebody is out or down.
   claim (@scene is :title | :crouch | :fight)
     == (is_standing_in_ring(@bout.red) and is_standing_in_ring(@bout.blue))
+  // The tape never has any of an earlier bout, and it runs up to the verdict.
+  claim if @scene is :title | :crouch { @tape.is_empty() }
+  claim if @scene is :finish | :replay | :score { @tape.last() == some(@bout) }
+  claim @tape.size <= tape_ticks
   // There's no way out of a bout but to fight it to its end.
   claim every pub method except [tap, tick] {
     if old @scene is :crouch | :fight {
@@ -114,6 +118,18 @@ pub fn Game.tick(edit self) {
         + if is_fighting and @bout.verdict() == some(:won(side)) { 1 } else { 0 }
   }
 
+  // Each tick of a fight is taped, and nothing else is.
+  claim @tape == if is_fighting { (old @tape + [@bout]).last_items(tape_ticks) } else { old @tape }
+
+  // The scenes come in order, and each has its whole time.
+  claim if not old @is_paused {
+    if scene_due(old self, @bout) is some(next) {
+      @scene == next and @age == 0
+    } else {
+      @scene == old @scene and @age == old @age + 1
+    }
+  }
+
   // Time stands still in a pause, and never starts or ends one.
   claim if old @is_paused { identical(self, old self) } else { not @is_paused }
 
@@ -126,6 +142,17 @@ pub fn Game.tick(edit self) {
     :finish => if @age >= finish_ticks { @enter(:replay) }
     :replay => if @age >= @replay_ticks() { @enter(:score) }
     :title | :score => {}
+  }
+}
+
+// The scene that begins at the next tick, if any does, given the bout as that tick leaves it.
+spec fn scene_due(game: Game, bout: Bout) -> Scene? {
+  match game.scene {
+    :crouch if game.age + 1 >= crouch_ticks => :fight
+    :fight if not (is_standing_in_ring(bout.red) and is_standing_in_ring(bout.blue)) => :finish
+    :finish if game.age + 1 >= finish_ticks => :replay
+    :replay if game.age + 1 >= (game.tape.size + tumble_ticks) * replay_slowness => :score
+    else => none
   }
 }
 
@@ -154,6 +181,10 @@ fn Game.replay_ticks(self) -> Int { (@tape.size + tumble_ticks) * replay_slownes
 pub data Shot { bout: Bout, tumble: Int = 0 }
 
 pub fn Game.shot(self) -> Shot {
+  // The replay goes through the tape in order, and every other scene shows the bout as it is.
+  spec played = @age / replay_slowness
+  claim result.bout == if @scene is :replay { @tape[min(played, @tape.size - 1)] } else { @bout }
+
   match @scene {
     :title | :crouch | :fight => Shot { bout: @bout }
     :finish => Shot { bout: @bout, tumble: min(@age, tumble_ticks) }

@@ -103,8 +103,13 @@ fn Game.play_at_random(edit self, seed: u64) -> List<Bout> {
   seen
 }
 
-test "the replay is the end of the bout, at a third of the speed" (seed: u64) {
+test "the replay is the end of the bout, at a third of the speed" (seed: u64, is_rematch: Bool) {
   var game = Game.new(), replayed = List<Bout>()
+  if is_rematch {
+    game.play(:red)
+    game.wait_for(:score)
+  }
+
   seen = game.play_at_random(seed)
   game.wait_for(:replay)
   while game.scene is :replay {
@@ -114,6 +119,19 @@ test "the replay is the end of the bout, at a third of the speed" (seed: u64) {
 
   expected = seen.last_items(75) + List.filled(20, game.bout)
   expect replayed == expected.flat_map(bout => List.filled(3, bout))
+}
+
+// Real bouts outlast the tape, so this one is cut short by starting Red off his feet.
+test "the replay of a very short bout has nothing of the bout before" {
+  var game = Game.new()
+  game.play(:red)
+  game.wait_for(:score)
+  game.proceed()
+  game.wait_for(:fight)
+  game.bout.red.sway = 3000
+  opening = game.bout.stepped()
+  game.wait_for(:replay)
+  expect game.shot().bout == opening
 }
 
 fn has_strike(bout: Bout) -> Bool {
