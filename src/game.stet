@@ -3,6 +3,8 @@ import ./action { Move }
 import ./bout { Bout, is_standing_in_ring }
 import ./side { Side }
 
+part fairness
+
 pub const wins_needed = 3
 
 pub const crouch_ticks = 80
@@ -38,6 +40,9 @@ pub type Game {
   // A bout is over exactly when somebody is out or down.
   claim (@scene is :title | :crouch | :fight)
     == (is_standing_in_ring(@bout.red) and is_standing_in_ring(@bout.blue))
+  // No bout starts once the match is won, so there's never a second champion.
+  claim if @scene is :title | :crouch | :fight { max(@wins.red, @wins.blue) < wins_needed }
+  claim min(@wins.red, @wins.blue) < wins_needed
   // The tape never has any of an earlier bout, and it runs up to the verdict.
   claim if @scene is :title | :crouch { @tape.is_empty() }
   claim if @scene is :finish | :replay | :score { @tape.last() == some(@bout) }
@@ -51,7 +56,12 @@ pub type Game {
 
 pub fn Game.new() -> Game { Game {} }
 
-pub fn Game.champion(self) -> Side? { Side.all.first_where(side => @wins.of(side) >= wins_needed) }
+pub fn Game.champion(self) -> Side? {
+  claim (result == some(:red)) == (@wins.red >= wins_needed)
+  claim (result == some(:blue)) == (@wins.blue >= wins_needed)
+
+  Side.all.first_where(side => @wins.of(side) >= wins_needed)
+}
 
 // Taps count only while the bout is on, so mashing through a replay starts nothing.
 pub fn Game.tap(edit self, side: Side, move: Move) {
@@ -73,6 +83,9 @@ pub fn Game.proceed(edit self) {
   // Only a match that's been won has its score wiped.
   claim @wins == old @wins
     or ((old @wins.red >= wins_needed or old @wins.blue >= wins_needed) and @wins == Wins {})
+
+  // And the match after it always starts from nothing.
+  claim if @scene is :crouch and (old self).champion() is not none { @wins == Wins {} }
 
   // Ending a pause does nothing else.
   claim if old @is_paused { identical(self, Game { ..old self, is_paused: false }) }

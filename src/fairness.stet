@@ -1,0 +1,51 @@
+// The proof that neither side is favoured, over a whole sitting. None of this runs in the game.
+part of game
+
+// Everything that can happen to a game.
+pub type Input = tap(Side, Move) | tick | proceed | toggle_pause
+
+fn Game.apply(edit self, input: Input) {
+  match input {
+    :tap(side, move) => @tap(side, move)
+    :tick => @tick()
+    :proceed => @proceed()
+    :toggle_pause => @toggle_pause()
+  }
+}
+
+fn Input.swapped(self) -> Input {
+  if self is :tap(side, move) { :tap(side.other(), move) } else { self }
+}
+
+spec fn are_mirror_images(one: Game, other: Game) -> Bool {
+  other.scene == one.scene
+    and other.age == one.age
+    and other.is_paused == one.is_paused
+    and other.wins == Wins { red: one.wins.blue, blue: one.wins.red }
+    and other.bout == bout.mirrored(one.bout)
+    and other.tape.size == one.tape.size
+    and every at in 0..one.tape.size { other.tape[at] == bout.mirrored(one.tape[at]) }
+}
+
+// Plays any inputs from the title screen, and again with every tap made by the other player.
+pub fn swapping_sides_mirrors_the_match(inputs: [Input]) -> ProofOnly<Bool> {
+  claim result
+
+  var game = Game.new(), swapped = Game.new()
+  for input in inputs {
+    invariant are_mirror_images(game, swapped)
+
+    game.apply(input)
+    swapped.apply(input.swapped())
+  }
+
+  (champion, swapped_champion) = (game.champion(), swapped.champion())
+  (shot, swapped_shot) = (game.shot(), swapped.shot())
+  proof_only(
+    are_mirror_images(game, swapped)
+      and swapped_shot == Shot { ..shot, bout: bout.mirrored(shot.bout) }
+      and every side: Side {
+        (champion == some(side)) == (swapped_champion == some(side.other()))
+      }
+  )
+}
