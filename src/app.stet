@@ -32,6 +32,36 @@ pub fn App.catch_up(edit self, elapsed: Duration) {
 pub fn App.next_tick(self) -> Duration { tick * (@ticks + 1) }
 
 pub fn App.press(edit self, key: Key) {
+  spec was = old @game
+
+  // A player's key is a tap for his own wrestler if the bout is on, and never does anything else.
+  claim if keys.promised_tap(key) is some(tap) {
+    if was.scene is :fight and not was.is_paused {
+      @game.bout == was.bout.tapped(tap.side, tap.move) and @game.differs_only_in_bout(was)
+    } else {
+      identical(@game, was)
+    }
+  }
+
+  // Esc only pauses or resumes, and in a bout or a pause, Space only resumes.
+  claim if key is :escape {
+    @game.is_paused != was.is_paused and @game.differs_only_in_pause(was)
+  }
+
+  claim if key is :char(' ') and (was.is_paused or was.scene is :crouch | :fight) {
+    not @game.is_paused and @game.differs_only_in_pause(was)
+  }
+
+  // No other key touches the game, and no key touches the clock.
+  claim if keys.promised_tap(key) is none and key is not :escape | :char(' ') {
+    identical(@game, was)
+  }
+
+  claim @ticks == old @ticks
+
+  claim @has_quit
+    == (old @has_quit or (key is :char('q' | 'Q') and (was.is_paused or was.scene is :title)))
+
   match key {
     :char(' ') => @game.proceed()
     :escape => @game.toggle_pause()
@@ -42,6 +72,8 @@ pub fn App.press(edit self, key: Key) {
 }
 
 pub fn App.pause(edit self) {
+  claim @game.is_paused and @game.differs_only_in_pause(old @game)
+
   if not @game.is_paused { @game.toggle_pause() }
 }
 

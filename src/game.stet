@@ -56,6 +56,15 @@ pub type Game {
 
 pub fn Game.new() -> Game { Game {} }
 
+// These are for other modules' claims, which can't see the tape.
+pub spec fn Game.differs_only_in_bout(self, other: Game) -> Bool {
+  identical(self, Game { ..other, bout: @bout })
+}
+
+pub spec fn Game.differs_only_in_pause(self, other: Game) -> Bool {
+  identical(self, Game { ..other, is_paused: @is_paused })
+}
+
 pub fn Game.champion(self) -> Side? {
   claim (result == some(:red)) == (@wins.red >= wins_needed)
   claim (result == some(:blue)) == (@wins.blue >= wins_needed)

@@ -24,8 +24,25 @@ table arrow(move: Move) -> Key {
   :sidestep => :right
 }
 
+// The keys as README.md gives them. This mustn't use the tables above, which it's there to check.
+pub spec fn promised_tap(key: Key) -> Tap? {
+  match key {
+    :char('w' | 'W') => Tap { side: :red, move: :shove }
+    :char('s' | 'S') => Tap { side: :red, move: :pull }
+    :char('a' | 'A') => Tap { side: :red, move: :brace }
+    :char('d' | 'D') => Tap { side: :red, move: :sidestep }
+    :char('i' | 'I') | :up => Tap { side: :blue, move: :shove }
+    :char('k' | 'K') | :down => Tap { side: :blue, move: :pull }
+    :char('j' | 'J') | :left => Tap { side: :blue, move: :brace }
+    :char('l' | 'L') | :right => Tap { side: :blue, move: :sidestep }
+    else => none
+  }
+}
+
 // Letters count in either case, since Red is bound to hit Caps Lock.
 pub fn tap_for(key: Key) -> Tap? {
+  claim result == promised_tap(key)
+
   for move in Move.all {
     if key == arrow(move) { return Tap { side: :blue, move } }
     for side in Side.all {
@@ -46,4 +63,5 @@ test "each move of each player has a letter of its own" {
 }
 
 expect tap_for(:up) == Tap { side: :blue, move: :shove }
+expect tap_for(:left) == Tap { side: :blue, move: :brace }
 expect tap_for(:char('x')) is none
