@@ -65,13 +65,13 @@ fn play(edit display: Display) -> Ending {
       match event {
         :key(:char('c'), :ctrl) => return :interrupted
         :key(:char('l'), :ctrl) => display.invalidate()
-        :key(:char('z'), :ctrl) => suspend(edit app, edit display)
         :key(key, _) => app.press(key)
         else => {}
       }
     }
 
     if app.has_quit { return :quit }
+    if events.has(:key(:char('z'), :ctrl)) { suspend(edit app, edit keyboard, edit display) }
     app.catch_up(Clock.monotonic() - start)
   }
 
@@ -79,8 +79,11 @@ fn play(edit display: Display) -> Ending {
 }
 
 // The game is left paused, so that it doesn't restart before the players are back at their keys.
-fn suspend(edit app: App, edit display: Display) {
+// No key from before may end that pause, so call this after the frame's other keys. It drops an Esc
+// that's still waiting for its silence.
+fn suspend(edit app: App, edit keyboard: Keyboard, edit display: Display) {
   app.pause()
+  keyboard = Keyboard { last_read: keyboard.last_read }
   ScreenIo.write(display.restore())
   _ = ScreenIo.suspend()
 }

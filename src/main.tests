@@ -37,10 +37,12 @@ test "it says so if there's no terminal" {
   expect main() == 1 and Log.lines.any(line => line.contains("can't use the terminal"))
 }
 
-// What the terminal showed just before the program left its screen.
+// What the terminal showed just before the program left its screen for good. Ctrl-Z leaves it too.
 fn last_screen() -> Text {
+  output = Stdout.out.utf8_lossy()
+  visits = output.split_text("\x1b[?1049l").list()
   var pane = tui.Pane.new(80, 24, 0)
-  _ = pane.push(Stdout.out.cut_bytes("\x1b[?1049l").0)
+  _ = pane.push(visits[visits.size - 2].bytes)
   pane.frame(0).text()
 }
 
@@ -59,6 +61,15 @@ test "Esc pauses, with or without a key right behind it" {
   Stdin.after(500ms, each("\x1b", "\x1bi"))
   Stdin.after(1s, "q")
   expect main() == 0 and last_screen().contains("Space: go on")
+}
+
+test "Ctrl-Z comes back paused, whatever was typed just before or after it" {
+  run_as_written()
+  Stdin.after(100ms, " ")
+  Stdin.after(3s, each("w", "\x1b"))
+  Stdin.after(3200ms, each("\x1a", "\x1a\x1a", "\x1b\x1a", "\x1a ", "\x1a\x1b"))
+  Stdin.after(4s, "\x03")
+  expect main() == 130 and last_screen().contains("Space: go on")
 }
 
 test "the end of the input ends the game" {
