@@ -1,3 +1,5 @@
+import random
+
 // A wrestler who's free to move.
 fn standing(position: Int, lean: Int = 0) -> Wrestler {
   Wrestler { position, lean, action: Action.new() }
@@ -196,4 +198,70 @@ test "no one key wins by being held down" {
   expect fight(:mashes(:pull), :mashes(:shove)) == :won(:blue)
   expect fight(:mashes(:brace), :mashes(:pull)) == :won(:blue)
   expect fight(:mashes(:sidestep), :waits_out_sidesteps) == :won(:blue)
+}
+
+// One player holds a key. The other taps `answer` once for each windup that he sees, `delay()`
+// ticks after it began. Returns the verdict after at most twenty seconds.
+fn fight_held_key(holder: Side, held: Move, answer: Move, delay: fn() -> Int) -> Verdict? {
+  var bout = Bout {}, answers_at: Int? = none
+  for now in 0..1000 {
+    // A held key repeats more slowly than the rules tick.
+    if now % 2 == 0 { bout = bout.tapped(holder, held) }
+
+    seen = bout.wrestler(holder).action
+    if seen.stance == :windup(held) and seen.age == 0 { answers_at = now + delay() }
+    if answers_at == now { bout = bout.tapped(holder.other(), answer) }
+    bout = bout.after(1)
+  }
+
+  bout.verdict()
+}
+
+// What beats each held key, and how many ticks into its windup the tap may come.
+table Counter | held: Move | answer: Move | quickest: Int | slowest: Int {
+  to_shove    | :shove     | :brace       | 0             | 12
+  to_pull     | :pull      | :shove       | 6             | 20
+  to_brace    | :brace     | :pull        | 6             | 20
+  to_sidestep | :sidestep  | :shove       | 6             | 20
+}
+
+test "each held key loses to a player whose timing varies from tap to tap" (seed: u64) {
+  var rng = random.new(seed)
+  for counter in Counter.all {
+    holder = Side.all[rng.below(2)]
+    spread = counter.slowest - counter.quickest + 1
+    verdict = fight_held_key(
+      holder,
+      counter.held,
+      counter.answer,
+      () => counter.quickest + rng.below(spread),
+    )
+    expect verdict == :won(holder.other())
+  }
+}
+
+test "each held key loses to a player who swings between any two timings" {
+  counter = each(Counter.all)
+  for early in counter.quickest..=counter.slowest {
+    for late in early..=counter.slowest {
+      var taps = 0
+      verdict = fight_held_key(:red, counter.held, counter.answer, () => {
+        taps += 1
+        if taps % 2 == 0 { early } else { late }
+      })
+
+      expect verdict == :won(:blue)
+    }
+  }
+}
+
+test "one late brace doesn't lose the bout to a held shove" {
+  late_tap = each(1..=6)
+  var taps = 0
+  verdict = fight_held_key(:red, :shove, :brace, () => {
+    taps += 1
+    if taps == late_tap { 15 } else { 10 }
+  })
+
+  expect verdict == :won(:blue)
 }
