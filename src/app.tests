@@ -110,3 +110,33 @@ test "a narrow screen keeps both meters and both lists of keys" {
   expect text.contains("├─────●─────┤                ├─────●─────┤")
   expect text.contains("W sh S pu A br D si    L si J br K pu I sh")
 }
+
+// The picture down to where the large letters begin, and the row of meters.
+fn Screen.wrestlers(self) -> Text {
+  text = @app.frame((80, 24), :no_color).text()
+  rows = text.lines()
+  rows[1..17].join("\n") + rows[22]
+}
+
+fn Screen.next_tick(edit self) {
+  @elapsed += 20ms
+  @app.catch_up(@elapsed)
+}
+
+test "the replay draws what the players saw, however they go on mashing" {
+  var screen = squared_up(), seen = List<Text>()
+  while screen.app.game.scene is :fight {
+    screen.press("w")
+    screen.next_tick()
+    seen.push(screen.wrestlers())
+  }
+
+  while screen.app.game.scene is :finish { screen.next_tick() }
+
+  // The very last tick was first shown without its meters, since the bout was over.
+  for expected in seen.last_items(75)[..74] {
+    expect screen.wrestlers() == expected
+    screen.press("wasdijkl")
+    for _ in 0..3 { screen.next_tick() }
+  }
+}

@@ -1,3 +1,4 @@
+import extra/tui
 import ./action { Action, Move }
 
 fn standing(position: Int, lean: Int = 0) -> Wrestler {
@@ -49,4 +50,53 @@ test "no two moves look alike halfway through their windups" {
   })
 
   for at, one in poses { expect one != pose.guard and not poses[..at].has(one) }
+}
+
+test "an arm is lit through the whole windup of an attack, and only then" {
+  (move, ink) = each((Move.shove, Ink.spark), (:pull, :grasp))
+  side = each(Side.all)
+  var bout = Bout { red: standing(-450), blue: standing(-450) }.tapped(side, move)
+  for _ in 0..move.windup {
+    expect figure_in(bout, side).look.near_arm == ink
+    expect figure_in(bout, side.other()).look == look(side.other())
+    bout = bout.stepped()
+  }
+
+  expect figure_in(bout, side).look == look(side)
+}
+
+// The leftmost column in which this wrestler's hair is drawn.
+fn head_column(bout: Bout, side: Side) -> Int {
+  var picture = Picture.new(120, 30), frame = tui.Frame.new((120, 30)), columns = List<Int>()
+  figure_in(bout, side).draw_body(edit picture)
+  picture.show(edit frame, 0, :ansi256)
+  for row in frame.runs() {
+    at = row.find_where(run => run.style.background == Ink.hair.color(:ansi256)) else continue
+    columns.push(row[..at].sum(run => run.text.char_count()))
+  }
+
+  columns.min() else panic("he has no hair")
+}
+
+test "on the screen, a man's head goes toward his opponent as he leans in" {
+  (side, has_changed_ends, rightward) = each<(Side, Bool, Int)>(
+    (:red, false, 1),
+    (:blue, false, -1),
+    (:red, true, -1),
+    (:blue, true, 1),
+  )
+  columns = [-600, 0, 600].map(lean => {
+    man = standing(-450, lean)
+    head_column(Bout { red: man, blue: man, has_changed_ends }, side) * rightward
+  })
+
+  expect columns[0] < columns[1] < columns[2]
+}
+
+test "the loser lands the way that he was going, and the winner stays up" {
+  expect last_pose(standing(0, 1000)) == pose.on_his_face
+  expect last_pose(standing(0, -1000)) == pose.on_his_back
+  expect last_pose(standing(2300)) == pose.on_his_face
+  expect last_pose(standing(-2300)) == pose.on_his_seat
+  expect last_pose(standing(0)).hand == pose.triumph.hand
 }

@@ -1,0 +1,29 @@
+import ./wrestler { Wrestler }
+
+// How many cells the bead is to the right of the meter's middle.
+fn bead(bout: Bout, side: Side) -> Int {
+  cells = balance_meter(bout, side).text.char_list()
+  (cells.find('●') else panic("the meter has no bead")) - cells.size / 2
+}
+
+test "the bead moves toward the opponent as a man leans in, at either end of the ring" {
+  (lean, cells) = each((0, 0), (200, 1), (500, 3), (999, 5), (1400, 5), (-200, -1), (-999, -5))
+  red_leans = Bout { red: Wrestler { lean } }
+  blue_leans = Bout { blue: Wrestler { lean } }
+  expect bead(red_leans, :red) == cells and bead(red_leans, :blue) == 0
+  expect bead(blue_leans, :blue) == -cells and bead(blue_leans, :red) == 0
+  expect bead(Bout { ..red_leans, has_changed_ends: true }, :red) == -cells
+  expect bead(Bout { ..blue_leans, has_changed_ends: true }, :blue) == cells
+}
+
+test "the meter turns yellow and then red before a man falls" {
+  way = each(-1, 1)
+  (lean, expected) = each((300, tui.Color.green), (350, :yellow), (650, :yellow), (700, :red))
+  expect balance_meter(Bout { red: Wrestler { lean: lean * way } }, :red).style.color == expected
+}
+
+test "the key of the move under way is lit, and that of the next is underlined" {
+  runs = key_list(:blue, Action.new().tapped(:pull).tapped(:brace), true)
+  expect runs.filter(run => run.style.reverse).map(run => run.text) == ["K pull "]
+  expect runs.filter(run => run.style.underline).map(run => run.text) == ["J brace "]
+}
