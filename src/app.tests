@@ -52,6 +52,20 @@ test "a stall doesn't play the bout out unseen" {
   expect screen.app.game.bout.red.action.stance == :windup(:shove)
 }
 
+test "the game keeps to the clock at any frame rate, and makes up a tenth of a second of a stall" {
+  var screen = squared_up()
+  before = screen.app.game.age
+  frame_time = each(4ms, 25ms, 100ms)
+  for frame in 1..=1000 / frame_time.ms() {
+    screen.app.catch_up(screen.elapsed + frame_time * frame)
+  }
+
+  expect screen.app.game.age == before + 50
+
+  for _ in 0..2 { screen.app.catch_up(1m) }
+  expect screen.app.game.age == before + 55 and screen.app.next_tick() == 1m + 20ms
+}
+
 test "a stray Q doesn't end a bout, but it quits from a pause" {
   var screen = squared_up()
   screen.press("q")

@@ -55,6 +55,22 @@ test "a tap in the middle of the other player's flood of keys is acted on at onc
   expect last_screen().contains("BRACED     next brace") and last_screen().contains("PULL!")
 }
 
+test "each arrow is one move for Blue, however the terminal sends it" {
+  run_as_written()
+  (last_byte, move) = each(("A", "shove"), ("B", "pull"), ("D", "brace"), ("C", "sidestep"))
+  (front, rest) =
+    each(("x", "\x1b["), ("x", "\x1bO"), ("x", "\x1b[1;2"), ("\x1b", "["), ("\x1b[", ""))
+  Stdin.after(100ms, " ")
+
+  // This is during the charge, so the move waits. If an arrow fell apart, its A or D would be
+  // Red's.
+  Stdin.after(1740ms, front)
+  Stdin.after(1770ms, rest + last_byte)
+  Stdin.after(1840ms, "\x03")
+  expect main() == 130
+  expect last_screen().contains("next {move} charging") and last_screen().count("next") == 1
+}
+
 test "Esc pauses, with or without a key right behind it" {
   run_as_written()
   Stdin.after(100ms, " ")
