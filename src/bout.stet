@@ -94,7 +94,18 @@ pub fn Bout.stepped(self) -> Bout {
     }
   }
 
-  // So a man who's recovering is helpless up to his last tick, whatever he has tapped.
+  // A blow from out of reach doesn't touch him, and nor does a pull that he has sidestepped.
+  claim every side: Side {
+    if not is_striking(@wrestler(side).action)
+        and (not is_in_reach
+          or (ends_windup(@wrestler(side.other()).action, :pull)
+            and is_up(@wrestler(side).action, :sidestep))) {
+      result.wrestler(side)
+        == Wrestler { ..untouched.wrestler(side), action: @wrestler(side).action.advanced() }
+    }
+  }
+
+  // A man who's recovering is helpless up to his last tick, whatever he has tapped.
   claim every side: Side {
     every blow in [Move.shove, Move.pull] {
       if is_in_reach

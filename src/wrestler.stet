@@ -75,6 +75,9 @@ pub fn Wrestler.as_he_faces(self) -> Wrestler {
 
 // One tick of sliding, swaying and finding his feet, with the opponent `distance` away.
 pub fn Wrestler.moved(self, distance: Int) -> Wrestler {
+  // Nobody falls by his own effort, however long he braces.
+  claim if @sway == 0 and @lean.abs() < falling_lean { result.lean.abs() < falling_lean }
+
   slid = one_tick_of(@slide).clamp(-top_speed, top_speed)
   swayed = one_tick_of(@sway)
   Wrestler {
