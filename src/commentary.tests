@@ -32,3 +32,46 @@ test "a match's headlines name the winner of each bout, and then the champion" {
 
   expect seen == ["SUMO FOR TWO", "READY", "HAKKEYOI!", "BLUE WINS", "REPLAY", "BLUE CHAMPION"]
 }
+
+test "the caption says when a man brought it on himself" {
+  overreached = Wrestler { lean: 1000, last_blow: :made(:missed_shove) }
+  expect ending(Bout { blue: overreached }) == "Blue overreaches and falls on his face."
+  backed_out = Wrestler { position: -2300, last_blow: :made(:pull(220)) }
+  expect ending(Bout { red: backed_out }) == "Red pulls once too often and goes over the straw."
+}
+
+test "either winner is announced by his own name, and then offered a new match" {
+  (winner, name) = each((Side.red, "RED"), (Side.blue, "BLUE"))
+  var state = Game.new()
+  for _ in 0..game.wins_needed {
+    state.proceed()
+    while state.scene is :crouch | :fight {
+      state.tap(winner, :shove)
+      state.tick()
+    }
+
+    expect headline(state) is some((text, side)) and text == "{name} WINS" and side == winner
+    state.proceed()
+  }
+
+  expect headline(state) is some((text, side)) and text == "{name} CHAMPION" and side == winner
+  expect prompt(state).starts_with("Space: new match")
+}
+
+test "a dead heat is announced as one, and as to be fought again" {
+  var state = Game.new()
+  state.proceed()
+
+  // Both lean into a brace, and then pull each other down.
+  for _ in 0..1000 {
+    for side in Side.all {
+      state.tap(side, if state.age < 50 { :brace } else { :pull })
+    }
+
+    state.tick()
+  }
+
+  expect headline(state) is some(("DEAD HEAT", none))
+  expect caption(state) == "They went together, so nobody scores."
+  expect prompt(state) == "Space: fight it again"
+}

@@ -27,3 +27,29 @@ test "the key of the move under way is lit, and that of the next is underlined" 
   expect runs.filter(run => run.style.reverse).map(run => run.text) == ["K pull "]
   expect runs.filter(run => run.style.underline).map(run => run.text) == ["J brace "]
 }
+
+test "each player's meter and lit key are at his own end" {
+  (shover, meters, lit) = each<(Side, [Str; 2], Str)>(
+    (:red, ["├──────●────┤", "├─────●─────┤"], "W shove"),
+    (:blue, ["├─────●─────┤", "├────●──────┤"], "I shove"),
+  )
+
+  var state = Game.new()
+  state.proceed()
+  for _ in 0..200 { state.tick() }
+  state.tap(shover, :shove)
+  expect drawn(state).runs()[23].filter(run => run.style.reverse).map(run => "{run.text.trim()}")
+    == ["{lit}"]
+
+  // By now the shover is still tipped forward, and the other man has nearly righted himself.
+  for _ in 0..35 { state.tick() }
+  text = drawn(state).text()
+  row = text.lines()[22].trim()
+  expect row.starts_with(meters[0]) and row.ends_with(meters[1])
+}
+
+fn drawn(state: Game) -> Frame {
+  var frame = Frame.new((80, 24))
+  draw(edit frame, state)
+  frame
+}

@@ -100,3 +100,8 @@ test "the loser lands the way that he was going, and the winner stays up" {
   expect last_pose(standing(-2300)) == pose.on_his_seat
   expect last_pose(standing(0)).hand == pose.triumph.hand
 }
+
+test "each player's belt and announcements are in his own color" {
+  expect figure_in(Bout {}, :red).look.belt == :red and letters(Side.red) == :red_letters
+  expect figure_in(Bout {}, :blue).look.belt == :blue and letters(Side.blue) == :blue_letters
+}
