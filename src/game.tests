@@ -121,6 +121,18 @@ test "the replay is the end of the bout, at a third of the speed" (seed: u64, is
   expect replayed == expected.flat_map(bout => List.filled(3, bout))
 }
 
+test "the replay ends with the loser's fall" {
+  var game = Game.new(), tumbles = List<Int>()
+  game.play(:red)
+  game.wait_for(:replay)
+  while game.scene is :replay {
+    tumbles.push(game.shot().tumble)
+    game.tick()
+  }
+
+  expect tumbles == List.filled(75 * 3, 0) + List.filled_by(20 * 3, at => at / 3)
+}
+
 // Real bouts outlast the tape, so this one is cut short by starting Red off his feet.
 test "the replay of a very short bout has nothing of the bout before" {
   var game = Game.new()
