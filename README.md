@@ -19,17 +19,22 @@ Space starts a bout or skips a replay. Esc pauses, and Q then quits. Ctrl-C quit
 Only taps are needed: the wrestlers charge and close in by themselves. Watch the arm, which turns yellow before a shove and green before a pull. A tap in the middle of a move goes next. Standing still is the quickest way to get your balance back.
 
 ## What's proved
-These hold for the rules, unless a number overflows, which is checked at run time.
-- Swapping the players' taps gives the mirrored bout and the mirrored result. It doesn't matter which of the two players' taps comes first within a tick.
-- During a bout, a tap starts its own wrestler's move or becomes his one waiting move, and doesn't touch the other wrestler. A waiting move is kept until it starts or he taps again, starts as soon as he's free, and starts only once.
-- A move takes effect only after its whole windup, and then leads to a recovery, a rebound or a stumble. No tap or clash cuts a windup or any of those three short.
-- A bout ends at the first tick when somebody is out or down. If only one is, the other gets one win. If both are, nobody scores. Nothing else changes the score, until a match has been won.
+These hold unless a number overflows, which is checked at run time. They start from a key that has been read, and stop at the bout that's handed over to be drawn.
+- **Sides.** Over any number of matches, swapping the players' taps gives the mirrored bouts, replays, score and champion. It doesn't matter which of the two players' taps comes first within a tick.
+- **Keys.** During a bout, each key in the table, in either case, is a tap of that move for that player, and does nothing else. Apart from those, only Space and Esc touch the game, and in a bout they only pause or resume it. Q quits only from the title or a pause.
+- **Taps.** A tap starts its own wrestler's move or becomes his one waiting move, and doesn't touch the other wrestler. A waiting move is kept until it starts, he taps again or the bout ends. It starts at the very tick when he's free, and only once.
+- **Timing.** Every move has its whole windup, and leads to a whole recovery, or for a shove that's stopped, a rebound or a stumble that's at least as long. No tap or clash shortens or lengthens any of those.
+- **Blows.** Nobody is jolted except at the tick when a shove or a pull completes its windup. Only a brace or a sidestep that's up at that tick stops a shove, and only a sidestep stops a pull. Otherwise a man in reach is driven back or dragged forward, and so one who's recovering always is. A man out of reach isn't touched. How hard a blow is, and what two at the same tick do, is only tested.
+- **The verdict.** Every bout starts even, and ends at the first tick when somebody is out or down, and in no other way short of quitting. If only one is, the other gets one win. If both are, nobody scores. Nothing else changes the score until a match has been won, and the champion is the one player with three wins.
+- **The replay.** It goes through the last ticks of this bout and no other, in order, up to the verdict. Neither watching nor skipping it changes the bout or the score.
 
 ## What's only tested
-- What each clash does, and that each key held down can be beaten.
-- Reading the keyboard, including a tap in the middle of the other player's flood of keys.
-- That the replay shows the real end of the bout, with the deciding blow.
-- The order of the scenes, the picture and the captions.
+- How far each clash moves and tips a man.
+- That each key held down can be beaten by a player whose timing varies from tap to tap. A held shove loses to a brace within 240 ms of the start of each windup, even if one brace is late. A held pull or sidestep loses to shoves, and a held brace to pulls, each 120 to 400 ms after its windup starts.
+- Turning the terminal's bytes into keys, including a tap in the middle of the other player's flood of keys. NOTES.md lists the few that a terminal garbles.
+- That the game keeps to the clock, and comes back paused from Ctrl-Z.
+- That the replay is long enough to have the deciding blow, and ends with the fall.
+- The picture, the meters and the captions, and that they show the replay as it was seen.
 
 ## The code
-In src/, the rules are action (timing), wrestler (footing and balance), clash, bout and game (the match). stage draws the picture and scoreboard the text. app joins those to the keys and the clock, and main to the terminal.
+In src/, the rules are action (timing), wrestler (footing and balance), clash, bout and game (the match). stage draws the picture and scoreboard the text. app joins those to the keys and the clock, and main to the terminal. fairness has the proof that swapping sides mirrors a whole match.
