@@ -71,6 +71,42 @@ test "each arrow is one move for Blue, however the terminal sends it" {
   expect last_screen().contains("next {move} charging") and last_screen().count("next") == 1
 }
 
+// Types these 5 ms apart during the opening charge, when a move has to wait, and returns the
+// screen.
+fn screen_after(strokes: [Text]) -> Text {
+  run_as_written()
+  Stdin.after(100ms, " ")
+  for at, stroke in strokes { Stdin.after(1740ms + 5ms * at, stroke) }
+  Stdin.after(1880ms, "\x03")
+  expect main() == 130
+  last_screen()
+}
+
+test "Blue's letters count while Red holds Ctrl" {
+  (stroke, move) = each(("\x0c", "sidestep"), ("\n", "brace"), ("\x0b", "pull"))
+  expect screen_after([stroke]).contains("next {move} charging")
+}
+
+// In this mode, a terminal sends Ctrl-I as a sequence of its own, and not as Tab.
+const request_for_exact_keys = "\x1b[>1u"
+
+test "Ctrl-I is Blue's shove, in a terminal that can tell it from Tab" {
+  expect screen_after(["\x1b[105;5u", "\t"]).contains("next shove charging")
+  expect Stdout.out.contains(request_for_exact_keys)
+}
+
+test "a tap counts while the other player holds Alt, and doesn't pause" {
+  screen = screen_after(["\x1bi"])
+  expect screen.contains("next shove charging") and screen.contains("Esc: pause")
+}
+
+test "Alt-Q doesn't quit a bout" { expect screen_after(["\x1bq"]).contains("Esc: pause") }
+
+test "keys that look like the start of a sequence don't take the next tap" {
+  (first, second) = each(("x", "\x1b["), ("x", "\x1bO"), ("\x1b]", "1"), ("\x1b[", "M"))
+  expect screen_after([first, second, "w"]).contains("charging   next shove")
+}
+
 test "Esc pauses, with or without a key right behind it" {
   run_as_written()
   Stdin.after(100ms, " ")
