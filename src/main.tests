@@ -2,6 +2,9 @@
 import sockets { FakeSignals }
 import system { FakeEnv, FakeLog, FakeStdin, FakeStdout }
 import unix { FakeTerminal }
+import ./action { Move }
+import ./keys
+import ./side { Side }
 
 with Env = FakeEnv.new(),
   Log = FakeLog.new(),
@@ -105,6 +108,71 @@ test "Alt-Q doesn't quit a bout" { expect screen_after(["\x1bq"]).contains("Esc:
 test "keys that look like the start of a sequence don't take the next tap" {
   (first, second) = each(("x", "\x1b["), ("x", "\x1bO"), ("\x1b]", "1"), ("\x1b[", "M"))
   expect screen_after([first, second, "w"]).contains("charging   next shove")
+}
+
+table Held     | has_ctrl: Bool | has_alt: Bool {
+  nothing      | false          | false
+  ctrl         | true           | false
+  alt          | false          | true
+  ctrl_and_alt | true           | true
+}
+
+// What a terminal sends for a key. An exact one has granted the request for exact keys.
+fn encoded(key: Char, held: Held, is_exact: Bool) -> Text {
+  if held is :nothing { return "{key}" }
+  if is_exact {
+    mods = 1 + (if held.has_alt { 2 } else { 0 }) + (if held.has_ctrl { 4 } else { 0 })
+    return "\x1b[{Int(key.lower_ascii())};{mods}u"
+  }
+
+  has_control_code = held.has_ctrl and key.lower_ascii() is 'a'..='z'
+  sent = if has_control_code { Char(u8(Int(key) % 32)) } else { key }
+  if held.has_alt { "\x1b{sent}" } else { "{sent}" }
+}
+
+// The characters that can open or go on a terminal's sequence are drawn more often than the rest.
+const openers = "[O]P_1M"
+
+type Opener = Size where it < openers.size
+type Printable = u8 where ' ' <= it <= '~'
+type FriendsKey = own(Move) | opener(Opener) | any(Printable)
+type Mashing = List<(FriendsKey, Held)> where it.size <= 10
+
+// What the terminal sends as this player mashes. He keeps off the other's letters, and off Ctrl-C
+// and Ctrl-Z.
+fn mashed(friend: Side, mashing: Mashing, is_exact: Bool) -> List<Text> {
+  mashing.filter_map(((key, held)) => {
+    typed = match key {
+      :own(move) => keys.letter(friend, move).lower_ascii()
+      :opener(at) => Char(openers[at])
+      :any(byte) => Char(byte)
+    }
+
+    if keys.tap_for(:char(typed)) is some(tap) and tap.side != friend { return none }
+    if held.has_ctrl and typed.lower_ascii() is 'c' | 'z' { return none }
+    encoded(typed, held, is_exact)
+  })
+}
+
+test "a tap counts, whatever the other player mashes or holds around it" (
+  side: Side,
+  move: Move,
+  held: Held,
+  before: Mashing,
+  after: Mashing,
+  is_exact: Bool,
+) {
+  // Only an exact terminal tells Ctrl-I from Tab.
+  is_told_apart = is_exact or (held.has_ctrl and keys.letter(side, move) == 'I')
+  tap = encoded(keys.letter(side, move).lower_ascii(), held, is_told_apart)
+
+  Terminal.rows = 4  // This leaves out the picture, which is slow to draw.
+  screen = screen_after(
+    mashed(side.other(), before, is_exact) + [tap] + mashed(side.other(), after, is_exact)
+  )
+
+  waiting = if side is :red { "┤ charging   next {move}" } else { "next {move} charging   ├" }
+  expect screen.contains(waiting) and screen.contains("Esc: pause")
 }
 
 test "Esc pauses, with or without a key right behind it" {
