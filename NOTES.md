@@ -3,7 +3,7 @@
 ## Open questions
 - The spec queues a tap made during recovery, and is silent on one made earlier in a move. Those are queued too, so that a tap that's a little early isn't lost.
 - Is a held shove too strong? The brace that beats it has to come within 240 ms of each windup's start, so most people will have to go by its rhythm. In simulated bouts, a player who took 140 to 260 ms won nearly all, and one who took 180 to 300 ms about a quarter. Sidestepping it with uneven timing, even in time, nearly always just keeps the bout level. The timings are left as they were tuned.
-- Does rule 2 cover keys that aren't the game's? While anybody holds Ctrl, a terminal sends Blue's I, J and L as Tab, Enter and Ctrl-L, though his arrows still work. Esc or Alt with `[` or a capital O looks like the start of an arrow, and takes the next letter with it. Those taps are lost or misread, since the game can't tell them from the real keys.
+- Is rule 2 kept well enough in a terminal without Kitty's keyboard protocol? There, Ctrl-I is sent as Tab, so Blue's I is lost while anybody holds Ctrl, though his arrow works. Ctrl-[ is Esc. Alt or Esc with `[` or a capital O starts an arrow, so it can take a capital A or D that comes next, or any letter that arrives in the same read. Taking Tab for a shove would let Red move Blue.
 
 ## Rules that must always hold
 1. **Neither side is favoured.** Swapping sides gives the mirrored result, and it doesn't matter whose tap the terminal reports first within a tick.
@@ -22,5 +22,6 @@
 - A stumble can leave the wrestlers at each other's ends. Their keys and their parts of the scoreboard stay where they were.
 - A bout has no time limit.
 - The replay is the last second and a half and the fall, at a third of the speed. The game then waits for Space.
-- Letters work in either case. Q quits only on the title screen or in a pause, since it's next to Red's keys.
+- Esc and a key that the terminal delivers together count as that key with Alt, so on a slow terminal a tap right behind Esc can cancel the pause.
+- Keys work in either case, and with Ctrl or Alt held. Ctrl-L also redraws the screen. Q quits only on the title screen or in a pause, since it's next to Red's keys.
 - If the terminal stalls, the game loses that time, apart from a tenth of a second. After Ctrl-Z it comes back paused, even if Space or Esc was read along with it.

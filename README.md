@@ -31,7 +31,7 @@ These hold unless a number overflows, which is checked at run time. They start f
 ## What's only tested
 - How far each clash moves and tips a man.
 - That each key held down can be beaten by a player whose timing varies from tap to tap. A held shove loses to a brace within 240 ms of the start of each windup, and a player who takes 200 ms can afford one late brace. A held pull or sidestep loses to shoves, and a held brace to pulls, each 120 to 400 ms after its windup starts.
-- Turning the terminal's bytes into keys, including a tap in the middle of the other player's flood of keys. NOTES.md lists the few that a terminal garbles.
+- Turning the terminal's bytes into keys, including a tap while the other player floods the keyboard or holds Ctrl or Alt. NOTES.md lists the few that a terminal garbles.
 - That the game keeps to the clock, and comes back paused from Ctrl-Z.
 - That the replay is long enough to have the deciding blow, and ends with the fall.
 - The picture, the meters and the captions, and that they show the replay as it was seen.

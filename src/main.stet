@@ -8,7 +8,7 @@ import io
 import screen_io { ScreenIo }
 import tasks
 import terminal
-import extra/tui { Display, InputParser }
+import extra/tui { Display, Event, InputParser }
 import ./app { App }
 
 // Sumo for two players at one keyboard. The keys are shown on the screen.
@@ -24,14 +24,19 @@ const least_listening = 5ms
 
 type Ending = quit | interrupted
 
-type Keyboard { parser: InputParser = InputParser.new(read_bytes), last_read: MonotonicTime }
+type Keyboard {
+  parser: InputParser = InputParser.new(read_bytes),
+  last_read: MonotonicTime,
+  last_byte: u8 = 0,
+}
 
 // The events that arrive by this time, or none if no more will come.
-fn Keyboard.events_until(edit self, deadline: MonotonicTime) -> List<tui.Event>? {
+fn Keyboard.events_until(edit self, deadline: MonotonicTime) -> List<Event>? {
+  var events = List<Event>()
   while Clock.monotonic() < deadline {
     match tasks.limit_waits(deadline - Clock.monotonic(), () => ScreenIo.read(read_bytes)) {
       :bytes(typed) => {
-        @parser.push(typed)
+        events += @events_in(typed)
         @last_read = Clock.monotonic()
       }
       :timed_out | :canceled => break
@@ -41,13 +46,47 @@ fn Keyboard.events_until(edit self, deadline: MonotonicTime) -> List<tui.Event>?
 
   // Only a silence tells Esc from the start of an arrow key.
   if @parser.next_timeout() is some(wait) and Clock.monotonic() - @last_read >= wait {
-    @parser.flush()
+    events += @flushed()
   }
 
-  // If Esc and a letter were read as Alt, an Esc would swallow the other player's next tap.
-  var events = List<tui.Event>()
-  while @parser.next_without_alt() is some(event) { events.push(event) }
   events
+}
+
+// The events that one read completes. A terminal sends a key's bytes together, so Esc and a letter
+// in one read are that letter with Alt held, and in two reads they're two keys.
+fn Keyboard.events_in(edit self, typed: [u8]) -> List<Event> {
+  [first, ..] = typed else return []
+
+  // A slow link can split a sequence, but what only looks like the start of one mustn't take a tap.
+  earlier = if may_follow(@last_byte, first) { List<Event>() } else { @flushed() }
+  @parser.push(typed)
+  @last_byte = typed[typed.size - 1]
+  earlier + @finished()
+}
+
+// Whether these two bytes can be neighbours in an arrow, an exact key or either end of a paste.
+fn may_follow(earlier: u8, later: u8) -> Bool {
+  match earlier {
+    '\x1b' => later is '[' | 'O'
+    '[' | 'O' | '0'..='9' | ';' | ':' => later is '0'..='9' | ';' | ':' | 'A'..='D' | 'u' | '~'
+    else => false
+  }
+}
+
+// Takes the bytes that are waiting for more as they are.
+fn Keyboard.flushed(edit self) -> List<Event> {
+  @parser.flush()
+  @finished()
+}
+
+fn Keyboard.finished(edit self) -> List<Event> {
+  var events = List<Event>()
+  while @parser.next() is some(event) { events.push(event) }
+  events
+}
+
+fn has_ctrl_key(events: [Event], letter: Char) -> Bool {
+  events.any(event => event is :key(key, mods) and key == :char(letter) and mods.has_ctrl)
 }
 
 fn play(edit display: Display) -> Ending {
@@ -61,17 +100,16 @@ fn play(edit display: Display) -> Ending {
 
     deadline = max(start + app.next_tick(), Clock.monotonic() + least_listening)
     events = keyboard.events_until(deadline) else return :interrupted
+
+    // Every key goes to the game, since it may be one player's tap while the other holds Ctrl.
     for event in events {
-      match event {
-        :key(:char('c'), :ctrl) => return :interrupted
-        :key(:char('l'), :ctrl) => display.invalidate()
-        :key(key, _) => app.press(key)
-        else => {}
-      }
+      if event is :key(key, _) { app.press(key) }
     }
 
+    if has_ctrl_key(events, 'c') { return :interrupted }
     if app.has_quit { return :quit }
-    if events.has(:key(:char('z'), :ctrl)) { suspend(edit app, edit keyboard, edit display) }
+    if has_ctrl_key(events, 'l') { display.invalidate() }
+    if has_ctrl_key(events, 'z') { suspend(edit app, edit keyboard, edit display) }
     app.catch_up(Clock.monotonic() - start)
   }
 
@@ -91,7 +129,9 @@ fn suspend(edit app: App, edit keyboard: Keyboard, edit display: Display) {
 // Takes over the terminal, plays until the game ends, and then puts the terminal back.
 fn run_on_screen() -> Ending {
   (ending, received) = terminal.full_screen(time_to_stop, screen => with ScreenIo = screen.io() {
-    var display = Display.new(tui.Modes { palette: ScreenIo.palette(), narrow_box_chars: true })
+    // Kitty's protocol, in a terminal that has it, gives exact keys: Ctrl-I isn't sent as Tab.
+    modes = tui.Modes { palette: ScreenIo.palette(), narrow_box_chars: true, kitty_keyboard: true }
+    var display = Display.new(modes)
     how = play(edit display)
     ScreenIo.write(display.restore())
     how

@@ -24,7 +24,7 @@ test "q quits, and the terminal is put back" {
 
 test "Ctrl-C isn't a success" {
   run_as_written()
-  Stdin.after(1s, "\x03")
+  Stdin.after(1s, each("\x03", "\x1b\x03", "\x1b[99;5u"))
   expect main() == 130
 }
 
@@ -91,11 +91,13 @@ test "Blue's letters count while Red holds Ctrl" {
 }
 
 // In this mode, a terminal sends Ctrl-I as a sequence of its own, and not as Tab.
-const request_for_exact_keys = "\x1b[>1u"
+const request_for_exact_keys = "\x1b[=5;1u"
+const end_of_exact_keys = "\x1b[=0;1u"
 
 test "Ctrl-I is Blue's shove, in a terminal that can tell it from Tab" {
   expect screen_after(["\x1b[105;5u", "\t"]).contains("next shove charging")
-  expect Stdout.out.contains(request_for_exact_keys)
+  expect Stdout.out.cut_bytes(request_for_exact_keys).1 is some(later)
+    and later.contains(end_of_exact_keys)
 }
 
 test "a tap counts while the other player holds Alt, and doesn't pause" {
@@ -105,8 +107,23 @@ test "a tap counts while the other player holds Alt, and doesn't pause" {
 
 test "Alt-Q doesn't quit a bout" { expect screen_after(["\x1bq"]).contains("Esc: pause") }
 
+test "a key that a slow link splits is still one tap" {
+  stroke = each("\x1b[A", "\x1bOA", "\x1b[1;5A", "\x1b[105:73;6u")
+  at = each(1..stroke.size)
+  screen = screen_after([stroke[..at], stroke[at..]])
+  expect screen.contains("next shove charging") and screen.count("next") == 1
+}
+
+test "a paste is no tap, and doesn't take the next one, wherever it's split" {
+  paste = "\x1b[200~w\x1b[201~"
+  at = each(1..paste.size)
+  screen = screen_after([paste[..at], paste[at..], "i"])
+  expect screen.contains("next shove charging") and screen.count("next") == 1
+}
+
 test "keys that look like the start of a sequence don't take the next tap" {
-  (first, second) = each(("x", "\x1b["), ("x", "\x1bO"), ("\x1b]", "1"), ("\x1b[", "M"))
+  (first, second) =
+    each(("x", "\x1b["), ("x", "\x1bO"), ("\x1b]", "1"), ("\x1b[", "M"), ("\x1b]", "["))
   expect screen_after([first, second, "w"]).contains("charging   next shove")
 }
 
@@ -141,17 +158,27 @@ type Mashing = List<(FriendsKey, Held)> where it.size <= 10
 // What the terminal sends as this player mashes. He keeps off the other's letters, and off Ctrl-C
 // and Ctrl-Z.
 fn mashed(friend: Side, mashing: Mashing, is_exact: Bool) -> List<Text> {
-  mashing.filter_map(((key, held)) => {
+  var strokes = List<Text>()
+  for (key, held) in mashing {
     typed = match key {
       :own(move) => keys.letter(friend, move).lower_ascii()
       :opener(at) => Char(openers[at])
       :any(byte) => Char(byte)
     }
 
-    if keys.tap_for(:char(typed)) is some(tap) and tap.side != friend { return none }
-    if held.has_ctrl and typed.lower_ascii() is 'c' | 'z' { return none }
-    encoded(typed, held, is_exact)
-  })
+    if keys.tap_for(:char(typed)) is some(tap) and tap.side != friend { continue }
+    if held.has_ctrl and typed.lower_ascii() is 'c' | 'z' { continue }
+    stroke = encoded(typed, held, is_exact)
+    if not spells_a_key(strokes, stroke) { strokes.push(stroke) }
+  }
+
+  strokes
+}
+
+// Alt-[ and then C are the very bytes of an arrow that a slow link has split, for instance.
+fn spells_a_key(earlier: [Text], stroke: Str) -> Bool {
+  start = earlier.last_where(sent => not "0123456789;:".contains(sent)) else return false
+  (start == "\x1b[" or start == "\x1bO") and stroke is "A" | "B" | "C" | "D" | "u" | "~"
 }
 
 test "a tap counts, whatever the other player mashes or holds around it" (
@@ -178,7 +205,8 @@ test "a tap counts, whatever the other player mashes or holds around it" (
 test "Esc pauses, with or without a key right behind it" {
   run_as_written()
   Stdin.after(100ms, " ")
-  Stdin.after(500ms, each("\x1b", "\x1bi"))
+  Stdin.after(500ms, each("\x1b", "\x1b[27u"))
+  if each(false, true) { Stdin.after(505ms, each("i", "A", "]", "\x1b[A", "\x1bi")) }
   Stdin.after(1s, "q")
   expect main() == 0 and last_screen().contains("Space: go on")
 }
@@ -187,7 +215,7 @@ test "Ctrl-Z comes back paused, whatever was typed just before or after it" {
   run_as_written()
   Stdin.after(100ms, " ")
   Stdin.after(3s, each("w", "\x1b"))
-  Stdin.after(3200ms, each("\x1a", "\x1a\x1a", "\x1b\x1a", "\x1a ", "\x1a\x1b"))
+  Stdin.after(3200ms, each("\x1a", "\x1a\x1a", "\x1b\x1a", "\x1a ", "\x1a\x1b", "\x1b[122;5u"))
   Stdin.after(4s, "\x03")
   expect main() == 130 and last_screen().contains("Space: go on")
 }
