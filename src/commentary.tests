@@ -75,3 +75,26 @@ test "a dead heat is announced as one, and as to be fought again" {
   expect caption(state) == "They went together, so nobody scores."
   expect prompt(state) == "Space: fight it again"
 }
+
+// Red starts here with this lean. One player taps, and the other answers this many ticks later.
+fn ending_of_trade(position: Int, lean: Int, first: Side, move: action.Move, delay: Int) -> Text {
+  var bout = Bout {
+    red: Wrestler { position, lean, action: action.Action.new() },
+    blue: Wrestler { position: -900 - position, action: action.Action.new() },
+  }.tapped(first, move)
+
+  for ticks in 0..100 {
+    if ticks == delay { bout = bout.tapped(first.other(), move) }
+    if bout.verdict() is none { bout = bout.stepped() }
+  }
+
+  ending(bout)
+}
+
+test "the caption doesn't blame a late blow that went the other way" {
+  expect ending_of_trade(-450, 850, :blue, :pull, 1)
+    == "Red is pulled off balance and falls on his face."
+  expect ending_of_trade(-2200, 0, :red, :pull, 2)
+    == "Red pulls once too often and goes over the straw."
+  expect ending_of_trade(-450, -950, :blue, :shove, 3) == "Red takes a shove and lands on his back."
+}
