@@ -1,3 +1,7 @@
+import random
+import ./clash
+import ./stage
+
 // Red shoves with this lean and from this position, and Blue taps this move 8 ticks later.
 fn ending_of(position: Int, lean: Int, answer: action.Move) -> Text {
   var bout = Bout {
@@ -97,4 +101,56 @@ test "the caption doesn't blame a late blow that went the other way" {
   expect ending_of_trade(-2200, 0, :red, :pull, 2)
     == "Red pulls once too often and goes over the straw."
   expect ending_of_trade(-450, -950, :blue, :shove, 3) == "Red takes a shove and lands on his back."
+}
+
+// The blows that have just reached this man, his own first. Each has its words, and 1 if it sends
+// him toward his opponent or -1 if it sends him away.
+fn blows_on(before: Bout, now: Bout, side: Side) -> List<(Text, Int)> {
+  var blows = List<(Text, Int)>()
+  (man, other) = (now.wrestler(side), now.wrestler(side.other()))
+  match (before.wrestler(side).action.stance, man.action.stance) {
+    (:windup(:shove), :active(_)) => blows.push(("overreaches", 1))
+    (:windup(:shove), :stumble) => blows.push(("shoves into a sidestep", 1))
+    (:windup(:shove), :rebound) => blows.push(("bounces off a brace", -1))
+    (:windup(:pull), :active(_)) => blows.push(("pulls once too often", -1))
+    else => {}
+  }
+
+  match (before.wrestler(side.other()).action.stance, other.action.stance) {
+    (:windup(:shove), :stumble) => blows.push(("loses his footing", 1))
+    (:windup(:shove), :rebound) => blows.push(("loses his footing", -1))
+    _ if clash.strike(other, man) is some(:shove(_)) => blows.push(("takes a shove", -1))
+    _ if clash.strike(other, man) is some(:pull(_)) => blows.push(("is pulled off balance", 1))
+    else => {}
+  }
+
+  blows
+}
+
+test "the caption names the last blow that sent the loser the way he went" (seed: u64) {
+  var rng = random.new(seed)
+  for _ in 0..50 {
+    // Each man's latest blow toward each end of the screen, where 1 is the right.
+    var bout = Bout {}, latest = Map<(Side, Int), Text>()
+    while bout.verdict() is none {
+      for side in Side.all {
+        if rng.below(15) == 0 { bout = bout.tapped(side, action.Move.all[rng.below(4)]) }
+      }
+
+      next = bout.stepped()
+      for side in Side.all {
+        for (words, way) in blows_on(bout, next, side) {
+          latest[(side, way * stage.heading(next, side))] = words
+        }
+      }
+
+      bout = next
+    }
+
+    some(:won(winner)) = bout.verdict() else continue
+    (loser, man) = (winner.other(), bout.wrestler(winner.other()))
+    way = (if man.is_out() { man.position } else { man.lean }).sign() * stage.heading(bout, loser)
+    expect latest.get((loser, way)) is some(words)
+      and ending(bout).starts_with("{loser.title} {words} and")
+  }
 }
