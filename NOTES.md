@@ -21,6 +21,7 @@
 - A pull from a man who's far back on his heels may be too weak to tip the other forward, but never tips him backward.
 - A stumble can leave the wrestlers at each other's ends. Their keys and their parts of the scoreboard stay where they were.
 - A bout has no time limit.
+- The caption blames the last blow that sent the loser the way he went, whether he made it or took it.
 - The replay is the last second and a half and the fall, at a third of the speed. The game then waits for Space.
 - Esc and a key that the terminal delivers together count as that key with Alt, so on a slow terminal a tap right behind Esc can cancel the pause.
 - Keys work in either case, and with Ctrl or Alt held. Ctrl-L also redraws the screen. Q quits only on the title screen or in a pause, since it's next to Red's keys.

@@ -2,7 +2,7 @@
 //
 // A shove beats a pull, a pull beats a brace, and a brace or a sidestep beats a shove. Balance and
 // footing decide by how much.
-import ./wrestler { Wrestler, gap }
+import ./wrestler { Blow, Wrestler, gap }
 
 pub const reach = 1350
 
@@ -60,14 +60,23 @@ fn ground_given(target: Wrestler, force: Int) -> Int {
 pub fn settled(man: Wrestler, opponent: Wrestler) -> Wrestler {
   var next = man
   if strike(man, opponent) is some(made) {
-    next = Wrestler { ..after_making(next, made, opponent), last_blow: :made(made) }
+    next = noted(:made(made), next, after_making(next, made, opponent))
   }
 
   if strike(opponent, man) is some(taken) and taken is not :missed_shove | :missed_pull {
-    next = Wrestler { ..after_taking(next, taken, opponent), last_blow: :taken(taken) }
+    next = noted(:taken(taken), next, after_taking(next, taken, opponent))
   }
 
   next
+}
+
+// The wrestler after a blow, with a note of which way it sent him.
+fn noted(blow: Blow, before: Wrestler, after: Wrestler) -> Wrestler {
+  if after.slide < before.slide {
+    Wrestler { ..after, backward_blow: blow }
+  } else {
+    Wrestler { ..after, forward_blow: blow }
+  }
 }
 
 fn after_making(man: Wrestler, made: Strike, target: Wrestler) -> Wrestler {

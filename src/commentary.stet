@@ -65,7 +65,13 @@ fn ending(bout: Bout) -> Text {
   :won(winner) = verdict else return "They went together, so nobody scores."
 
   loser = bout.wrestler(winner.other())
-  "{winner.other().title} {cause(loser.last_blow)} and {fate(loser.as_he_faces())}."
+  "{winner.other().title} {cause(deciding_blow(loser))} and {fate(loser.as_he_faces())}."
+}
+
+// A blow that went the other way can't be why he lost, even if it came later.
+fn deciding_blow(loser: Wrestler) -> Blow? {
+  went_forward = if loser.is_out() { loser.position > 0 } else { loser.lean > 0 }
+  if went_forward { loser.forward_blow } else { loser.backward_blow }
 }
 
 fn cause(blow: Blow?) -> Str {

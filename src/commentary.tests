@@ -38,9 +38,9 @@ test "a match's headlines name the winner of each bout, and then the champion" {
 }
 
 test "the caption says when a man brought it on himself" {
-  overreached = Wrestler { lean: 1000, last_blow: :made(:missed_shove) }
+  overreached = Wrestler { lean: 1000, forward_blow: :made(:missed_shove) }
   expect ending(Bout { blue: overreached }) == "Blue overreaches and falls on his face."
-  backed_out = Wrestler { position: -2300, last_blow: :made(:pull(220)) }
+  backed_out = Wrestler { position: -2300, backward_blow: :made(:pull(220)) }
   expect ending(Bout { red: backed_out }) == "Red pulls once too often and goes over the straw."
 }
 

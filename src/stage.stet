@@ -63,7 +63,7 @@ fn draw_wrestlers(edit picture: Picture, figures: [Figure]) {
 
 fn has_just_hit(man: Wrestler) -> Bool {
   has_landed_shove =
-    man.action.stance == :active(:shove) and man.last_blow is not some(:made(:missed_shove))
+    man.action.stance == :active(:shove) and man.forward_blow is not some(:made(:missed_shove))
   man.action.age < 5 and (has_landed_shove or man.action.stance is :rebound)
 }
 

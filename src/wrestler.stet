@@ -36,8 +36,9 @@ pub data Wrestler {
   action: Action = Action.charge(),
   // Whether his latest stumble has carried him past his opponent.
   has_run_past: Bool = false,
-  // This is only for the commentary and the picture.
-  last_blow: Blow? = none,
+  // The latest blow that sent him each way. These are only for the commentary and the picture.
+  forward_blow: Blow? = none,
+  backward_blow: Blow? = none,
 }
 
 pub fn gap(one: Wrestler, other: Wrestler) -> Int { -(one.position + other.position) }
@@ -63,6 +64,8 @@ pub fn Wrestler.turned(self) -> Wrestler {
     slide: -@slide,
     sway: -@sway,
     has_run_past: not @has_run_past,
+    forward_blow: @backward_blow,
+    backward_blow: @forward_blow,
   }
 }
 
