@@ -24,7 +24,7 @@ These hold unless a number overflows, which is checked at run time. They start f
 - **Keys.** During a bout, each key in the table, in either case, is a tap of that move for that player, and does nothing else. Apart from those, only Space and Esc touch the game, and in a bout they only pause or resume it. Q quits only from the title or a pause.
 - **Taps.** A tap starts its own wrestler's move or becomes his one waiting move, and doesn't touch the other wrestler. A waiting move is kept until it starts, he taps again or the bout ends. It starts at the very tick when he's free, and only once.
 - **Timing.** Every move has its whole windup, and leads to a whole recovery, or for a shove that's stopped, a rebound or a stumble that's at least as long. No tap or clash shortens or lengthens any of those.
-- **Blows.** Nobody is jolted except at the tick when a shove or a pull completes its windup. Only a brace or a sidestep that's up at that tick stops a shove, and only a sidestep stops a pull. Otherwise a man in reach is driven back or dragged forward, and so one who's recovering always is. A man out of reach isn't touched. How hard a blow is, and what two at the same tick do, is only tested.
+- **Blows.** Nobody is jolted except at the tick when a shove or a pull completes its windup. Only a brace or a sidestep that's up at that tick stops a shove, and only a sidestep stops a pull. Otherwise a man in reach is driven back or dragged forward, and so one who's recovering always is. Stopping a shove uses the defence up, and a man who sidesteps one is neither driven back nor tipped by it. Two men chest to chest are in reach, and a man out of reach isn't touched. How hard a blow is, how a man's drag forward turns into ground, and what two blows at the same tick do, are only tested.
 - **The verdict.** Every bout starts even, and ends at the first tick when somebody is out or down, and in no other way short of quitting. If only one is, the other gets one win. If both are, nobody scores. Nothing else changes the score until a match has been won, and the champion is the one player with three wins.
 - **The replay.** It goes through the last ticks of this bout and no other, in order, up to the verdict. Neither watching nor skipping it changes the bout or the score.
 

@@ -25,6 +25,7 @@ pub fn Bout.tapped(self, side: Side, move: Move) -> Bout {
   claim result.wrestler(side)
     == Wrestler { ..@wrestler(side), action: @wrestler(side).action.tapped(move) }
   claim result.wrestler(side.other()) == @wrestler(side.other())
+  claim result.has_changed_ends == @has_changed_ends
 
   match side {
     :red => Bout { ..self, red: Wrestler { ..@red, action: @red.action.tapped(move) } }
@@ -80,6 +81,28 @@ pub fn Bout.stepped(self) -> Bout {
           == (is_in_reach and is_up(@wrestler(side.other()).action, :brace))
         and (result.wrestler(side).action.stance is :stumble)
           == (is_in_reach and is_up(@wrestler(side.other()).action, :sidestep))
+    }
+  }
+
+  // Stopping a shove uses the defence up, and a man who sidesteps is neither driven back nor
+  // tipped.
+  claim every side: Side {
+    if is_in_reach and ends_windup(@wrestler(side.other()).action, :shove) {
+      if is_up(@wrestler(side).action, :brace) {
+        result.wrestler(side).action.stance == :recovery(:brace)
+      } else if is_up(@wrestler(side).action, :sidestep) {
+        result.wrestler(side).action.stance == :recovery(:sidestep)
+          and result.wrestler(side).slide >= untouched.wrestler(side).slide
+          and result.wrestler(side).sway == untouched.wrestler(side).sway
+      }
+    }
+  }
+
+  // A jolt really acts. A man who's being driven back loses ground, and what he has yet to sway
+  // goes into his lean, apart from the little that he can right in a tick.
+  claim every side: Side {
+    if result.has_changed_ends == @has_changed_ends {
+      is_acted_on(@wrestler(side), untouched.wrestler(side))
     }
   }
 
@@ -147,6 +170,13 @@ spec fn has_taken(blow: Move, before: Wrestler, after: Wrestler) -> Bool {
   } else {
     after.slide > before.slide and after.sway >= before.sway
   }
+}
+
+spec fn is_acted_on(before: Wrestler, after: Wrestler) -> Bool {
+  is_driven_back = before.slide < 0 and before.action.stance is not :charge
+  (not is_driven_back or after.position < before.position)
+    and (before.sway == 0 or after.sway.abs() < before.sway.abs())
+    and (after.lean + after.sway - before.lean - before.sway).abs() <= 20
 }
 
 // Every way that a stance may go on from one tick to the next.

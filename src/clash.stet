@@ -6,6 +6,9 @@ import ./wrestler { Blow, Wrestler, gap }
 
 pub const reach = 1350
 
+// Two men who stand chest to chest are in reach, or the claims about blows would say nothing.
+claim reach >= wrestler.contact_gap
+
 // How far a shove tips the shover forward. One shove after another adds up to overcommitting.
 const shove_commitment = 300
 
