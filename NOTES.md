@@ -4,6 +4,8 @@
 - The spec queues a tap made during recovery, and is silent on one made earlier in a move. Those are queued too, so that a tap that's a little early isn't lost.
 - Is a held shove too strong? The brace that beats it has to come within 240 ms of each windup's start, so most people will have to go by its rhythm. In simulated bouts, a player who took 140 to 260 ms won nearly all, and one who took 180 to 300 ms about a quarter. Sidestepping it with uneven timing, even in time, nearly always just keeps the bout level. The timings are left as they were tuned.
 - Is rule 2 kept well enough in a terminal without Kitty's keyboard protocol? There, Ctrl-I is sent as Tab, so Blue's I is lost while anybody holds Ctrl, though his arrow works. Ctrl-[ is Esc. Alt or Esc with `[` or a capital O starts an arrow, so it can take a capital A or D that comes next, or any letter that arrives in the same read. Taking Tab for a shove would let Red move Blue.
+- Should Space and Esc ignore mashing? A held Space skips the fall, the replay and the score within a tenth of a second, and wipes a won match before its champion is seen. Either player can also pause at any time, which drops the other's taps. The alternative is to ignore Space for a moment after each verdict.
+- Should a stumbler who stops just inside the straw be safe? He can come to rest overlapping the other man, and when the stumble ends they're moved about 5 cm apart each, which can put him out with no further blow. That decides about 1 in 3,000 random bouts. The alternative is for the man with room to give all the ground.
 
 ## Rules that must always hold
 1. **Neither side is favoured.** Swapping sides gives the mirrored result, and it doesn't matter whose tap the terminal reports first within a tick.

@@ -16,12 +16,12 @@ The ring fills the terminal, and looks best at 80 by 24 or larger, with 256 colo
 
 Space starts a bout or skips a replay. Esc pauses, and Q then quits. Ctrl-C quits at any time.
 
-Only taps are needed: the wrestlers charge and close in by themselves. Watch the arm, which turns yellow before a shove and green before a pull. A tap in the middle of a move goes next. Standing still is the quickest way to get your balance back.
+Only taps are needed: the wrestlers charge and close in by themselves. Watch the arm, which turns yellow before a shove and green before a pull. A tap in the middle of a move goes next. Stand still to get your balance back.
 
 ## What's proved
 These hold unless a number overflows, which is checked at run time. They start from a key that has been read, and stop at the bout that's handed over to be drawn.
 - **Sides.** Over any number of matches, swapping the players' taps gives the mirrored bouts, replays, score and champion. It doesn't matter which of the two players' taps comes first within a tick.
-- **Keys.** During a bout, each key in the table, in either case, is a tap of that move for that player, and does nothing else. Apart from those, only Space and Esc touch the game, and in a bout they only pause or resume it. Q quits only from the title or a pause.
+- **Keys.** During a bout, each key in the table, in either case, is a tap of that move for that player, and does nothing else. Apart from those and the terminal's Ctrl-C and Ctrl-Z, only Space and Esc touch the game, and in a bout they only pause or resume it. Q quits only from the title or a pause.
 - **Taps.** A tap starts its own wrestler's move or becomes his one waiting move, and doesn't touch the other wrestler. A waiting move is kept until it starts, he taps again or the bout ends. It starts at the very tick when he's free, and only once.
 - **Timing.** Every move has its whole windup, and leads to a whole recovery, or for a shove that's stopped, a rebound or a stumble that's at least as long. No tap or clash shortens or lengthens any of those.
 - **Blows.** Nobody is jolted except at the tick when a shove or a pull completes its windup. Only a brace or a sidestep that's up at that tick stops a shove, and only a sidestep stops a pull. Otherwise a man in reach is driven back or dragged forward, and so one who's recovering always is. Stopping a shove uses the defence up, and a man who sidesteps one is neither driven back nor tipped by it. Two men chest to chest are in reach, and a man out of reach isn't touched. How hard a blow is, how a man's drag forward turns into ground, and what two blows at the same tick do, are only tested.
@@ -31,7 +31,7 @@ These hold unless a number overflows, which is checked at run time. They start f
 ## What's only tested
 - How far each clash moves and tips a man.
 - That each key held down can be beaten by a player whose timing varies from tap to tap. A held shove loses to a brace within 240 ms of the start of each windup, and a player who takes 200 ms can afford one late brace. A held pull or sidestep loses to shoves, and a held brace to pulls, each 120 to 400 ms after its windup starts.
-- Turning the terminal's bytes into keys, including a tap while the other player floods the keyboard or holds Ctrl or Alt. NOTES.md lists the few that a terminal garbles.
+- Turning the terminal's bytes into keys, including a tap while the other player floods the keyboard or holds Ctrl or Alt. NOTES.md lists the few that some terminals garble.
 - That the game keeps to the clock, and comes back paused from Ctrl-Z.
 - That the replay is long enough to have the deciding blow, and ends with the fall.
 - The picture, the meters and the captions, and that they show the replay as it was seen.
