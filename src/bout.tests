@@ -200,13 +200,19 @@ test "no one key wins by being held down" {
   expect fight(:mashes(:sidestep), :waits_out_sidesteps) == :won(:blue)
 }
 
-// One player holds a key. The other taps `answer` once for each windup that he sees, `delay()`
-// ticks after it began. Returns the verdict after at most twenty seconds.
-fn fight_held_key(holder: Side, held: Move, answer: Move, delay: fn() -> Int) -> Verdict? {
+// One player holds a key, which repeats `per_second` times a second. The other taps `answer` once
+// for each windup that he sees, `delay()` ticks after it began. Returns the verdict after at most
+// twenty seconds.
+fn fight_held_key(
+  holder: Side,
+  held: Move,
+  answer: Move,
+  delay: fn() -> Int,
+  per_second: Int = 25,
+) -> Verdict? {
   var bout = Bout {}, answers_at: Int? = none
   for now in 0..1000 {
-    // A held key repeats more slowly than the rules tick.
-    if now % 2 == 0 { bout = bout.tapped(holder, held) }
+    if now * per_second % 50 < per_second { bout = bout.tapped(holder, held) }
 
     seen = bout.wrestler(holder).action
     if seen.stance == :windup(held) and seen.age == 0 { answers_at = now + delay() }
@@ -264,4 +270,33 @@ test "one late brace doesn't lose the bout to a held shove" {
   })
 
   expect verdict == :won(:blue)
+}
+
+test "a held shove loses to a brace or a sidestep that comes 200 to 340 ms into each windup" {
+  holder = each(Side.all)
+  answer = each(Move.brace, Move.sidestep)
+  per_second = each(25, 6)
+  var rng = random.new(1), wins = 0
+  for _ in 0..100 {
+    verdict = fight_held_key(holder, :shove, answer, () => 10 + rng.below(8), per_second)
+    if verdict == :won(holder.other()) { wins += 1 }
+  }
+
+  expect wins == 100
+}
+
+test "a held shove beats a man who does nothing, within ten seconds" {
+  holder = each(Side.all)
+  var bout = Bout {}
+  for _ in 0..500 { bout = bout.tapped(holder, :shove).after(1) }
+  expect bout.verdict() == :won(holder)
+}
+
+test "one shove from a rested man lands after 320 ms, and drives the other 440 mm" {
+  shoving = Bout {}.after(150).tapped(:red, :shove)
+  expect shoving.after(15).blue == standing(-450)
+
+  landed = shoving.after(16)
+  expect landed.blue.slide == -440 and landed.blue.sway == -264
+  expect landed.red.slide == 330 and landed.red.sway == 300
 }
