@@ -300,3 +300,26 @@ test "one shove from a rested man lands after 320 ms, and drives the other 440 m
   expect landed.blue.slide == -440 and landed.blue.sway == -264
   expect landed.red.slide == 330 and landed.red.sway == 300
 }
+
+type TapsPerSecond = Int where 5 <= it <= 50
+
+// This takes its pace from people, and not from the game: they answer in 200 to 340 ms.
+test "whichever key is held or mashed, some one answer at an ordinary pace keeps beating it" (
+  holder: Side,
+  per_second: TapsPerSecond,
+  seed: u64,
+) {
+  var rng = random.new(seed)
+  for held in Move.all {
+    answers = Move.all.filter(answer => {
+      verdicts = List.filled_by(5, _ => {
+        fight_held_key(holder, held, answer, () => 10 + rng.below(8), per_second)
+      })
+
+      verdicts.all(verdict => verdict == :won(holder.other()))
+    })
+
+    expect not answers.is_empty()
+    if held is :shove { expect answers.has(:brace) and answers.has(:sidestep) }
+  }
+}
