@@ -2,7 +2,6 @@
 
 ## Open questions
 - The spec queues a tap made during recovery, and is silent on one made earlier in a move. Those are queued too, so that a tap that's a little early isn't lost.
-- Is a held shove too strong? The brace that beats it has to come within 240 ms of each windup's start, so most people will have to go by its rhythm. In simulated bouts, a player who took 140 to 260 ms won nearly all, and one who took 180 to 300 ms about a quarter. Sidestepping it with uneven timing, even in time, nearly always just keeps the bout level. The timings are left as they were tuned.
 - Is rule 2 kept well enough in a terminal without Kitty's keyboard protocol? There, Ctrl-I is sent as Tab, so Blue's I is lost while anybody holds Ctrl, though his arrow works. Ctrl-[ is Esc. Alt or Esc with `[` or a capital O starts an arrow, so it can take a capital A or D that comes next, or any letter that arrives in the same read. Taking Tab for a shove would let Red move Blue.
 - Should Space and Esc ignore mashing? A held Space skips the fall, the replay and the score within a tenth of a second, and wipes a won match before its champion is seen. Either player can also pause at any time, which drops the other's taps. The alternative is to ignore Space for a moment after each verdict.
 - Should a stumbler who stops just inside the straw be safe? He can come to rest overlapping the other man, and when the stumble ends they're moved about 5 cm apart each, which can put him out with no further blow. That decides about 1 in 3,000 random bouts. The alternative is for the man with room to give all the ground.
@@ -14,12 +13,15 @@
 4. **Every move has its whole windup and then a helpless recovery.** No tap cuts either short.
 5. **I lose a bout only by stepping out or falling, and always if I do so first.** If we both do at once, nobody scores and we fight again.
 6. **The replay shows what really happened,** and changes nothing.
+7. **Holding or mashing one key never beats a friend who answers it well** at an ordinary pace, which is 200 to 340 ms after each windup starts.
 
 ## Other rules
 - The opening charge is automatic and even. Taps during the crouch or a pause are dropped, and one during the charge is the first move after it.
 - A tick is 20 ms, so a dead heat means losing within the same 20 ms.
 - A wrestler is out when his middle passes the straw. With his heels on it, a shove moves him half as far and tips him further.
 - A brace or a sidestep stops one shove, and its recovery then starts at once. A sidestep also makes a pull miss.
+- Any shove winds a man, from the tick when it comes out of its windup, whether it lands, misses or is stopped. Nothing else does. His breath comes back at any tick but those of a shove's windup.
+- A sidestepped man runs half a metre further for each earlier shove since he last had his breath.
 - A pull from a man who's far back on his heels may be too weak to tip the other forward, but never tips him backward.
 - A stumble can leave the wrestlers at each other's ends. Their keys and their parts of the scoreboard stay where they were.
 - A bout has no time limit.

@@ -18,6 +18,17 @@ Space starts a bout or skips a replay. Esc pauses, and Q then quits. Ctrl-C quit
 
 Only taps are needed: the wrestlers charge and close in by themselves. Watch the arm, which turns yellow before a shove and green before a pull. A tap in the middle of a move goes next. Stand still to get your balance back.
 
+A shove leaves you **winded** for 1.2 seconds. A shove that you start while you're winded has a windup of 500 ms in place of 320 ms, and winds you again. The more shoves you string together like that, the further a sidestep sends you.
+
+So holding a key loses to a friend who taps once for each windup, 200 to 340 ms after it starts:
+
+| He holds | Answer with |
+|-|-|
+| Shove | Braces, or sidesteps |
+| Pull | Shoves |
+| Brace | Pulls |
+| Sidestep | Pulls. With no room behind you, shove at every second windup instead. |
+
 ## What's proved
 These hold unless a number overflows, which is checked at run time. They start from a key that has been read, and stop at the bout that's handed over to be drawn.
 - **Sides.** Over any number of matches, swapping the players' taps gives the mirrored bouts, replays, score and champion. It doesn't matter which of the two players' taps comes first within a tick.
@@ -30,11 +41,11 @@ These hold unless a number overflows, which is checked at run time. They start f
 
 ## What's only tested
 - How far each clash moves and tips a man.
-- That each key held down can be beaten by a player whose timing varies from tap to tap. A held shove loses to a brace within 240 ms of the start of each windup, and a player who takes 200 ms can afford one late brace. A held pull or sidestep loses to shoves, and a held brace to pulls, each 120 to 400 ms after its windup starts.
+- That each key held down can be beaten by a player whose timing varies from tap to tap. That covers each answer in the table above, and keys that are tapped five or more times a second. A player who takes 200 ms can afford one late brace.
 - Turning the terminal's bytes into keys, including a tap while the other player floods the keyboard or holds Ctrl or Alt. NOTES.md lists the few that some terminals garble.
 - That the game keeps to the clock, and comes back paused from Ctrl-Z.
 - That the replay is long enough to have the deciding blow, and ends with the fall.
 - The picture, the meters and the captions, and that they show the replay as it was seen.
 
 ## The code
-In src/, the rules are action (timing), wrestler (footing and balance), clash, bout and game (the match). stage draws the picture and scoreboard the text. app joins those to the keys and the clock, and main to the terminal. fairness has the proof that swapping sides mirrors a whole match.
+In src/, the rules are action (timing), breath, wrestler (footing and balance), clash, bout and game (the match). stage draws the picture and scoreboard the text. app joins those to the keys and the clock, and main to the terminal. fairness has the proof that swapping sides mirrors a whole match.

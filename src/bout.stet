@@ -144,7 +144,7 @@ pub fn Bout.stepped(self) -> Bout {
 
 // Whether the coming tick completes this move's windup.
 spec fn ends_windup(action: Action, move: Move) -> Bool {
-  action.stance == :windup(move) and action.age + 1 == move.windup
+  action.stance == :windup(move) and action.age + 1 == action.length()
 }
 
 spec fn is_striking(action: Action) -> Bool {
@@ -181,8 +181,10 @@ spec fn is_acted_on(before: Wrestler, after: Wrestler) -> Bool {
 
 // Every way that a stance may go on from one tick to the next.
 spec fn runs_its_course(before: Action, after: Action) -> Bool {
-  if before.age + 1 < before.stance.length() {
-    goes_on = after.stance == before.stance and after.age == before.age + 1
+  if before.age + 1 < before.length() {
+    goes_on = after.stance == before.stance
+      and after.age == before.age + 1
+      and after.length() == before.length()
     return match before.stance {
       // A defence that has stopped a shove is over early, but still has its whole recovery.
       :active(move) if move is :brace | :sidestep =>

@@ -201,21 +201,25 @@ test "no one key wins by being held down" {
 }
 
 // One player holds a key, which repeats `per_second` times a second. The other taps `answer` once
-// for each windup that he sees, `delay()` ticks after it began. Returns the verdict after at most
-// twenty seconds.
+// for each windup that he sees, `delay()` ticks after it began, unless that's none. Returns the
+// verdict after at most twenty seconds.
 fn fight_held_key(
   holder: Side,
   held: Move,
   answer: Move,
-  delay: fn() -> Int,
+  delay: fn() -> Int?,
   per_second: Int = 25,
+  start: Bout = Bout {},
 ) -> Verdict? {
-  var bout = Bout {}, answers_at: Int? = none
+  var bout = start, answers_at: Int? = none
   for now in 0..1000 {
     if now * per_second % 50 < per_second { bout = bout.tapped(holder, held) }
 
     seen = bout.wrestler(holder).action
-    if seen.stance == :windup(held) and seen.age == 0 { answers_at = now + delay() }
+    if seen.stance == :windup(held) and seen.age == 0 {
+      answers_at = delay().map(ticks => now + ticks)
+    }
+
     if answers_at == now { bout = bout.tapped(holder.other(), answer) }
     bout = bout.after(1)
   }
@@ -225,10 +229,11 @@ fn fight_held_key(
 
 // What beats each held key, and how many ticks into its windup the tap may come.
 table Counter | held: Move | answer: Move | quickest: Int | slowest: Int {
-  to_shove    | :shove     | :brace       | 0             | 12
+  block_shove | :shove     | :brace       | 0             | 18
+  dodge_shove | :shove     | :sidestep    | 6             | 18
   to_pull     | :pull      | :shove       | 6             | 20
   to_brace    | :brace     | :pull        | 6             | 20
-  to_sidestep | :sidestep  | :shove       | 6             | 20
+  to_sidestep | :sidestep  | :pull        | 8             | 20
 }
 
 test "each held key loses to a player whose timing varies from tap to tap" (seed: u64) {
@@ -266,7 +271,7 @@ test "one late brace doesn't lose the bout to a held shove" {
   var taps = 0
   verdict = fight_held_key(:red, :shove, :brace, () => {
     taps += 1
-    if taps == late_tap { 15 } else { 10 }
+    if taps == late_tap { 24 } else { 10 }
   })
 
   expect verdict == :won(:blue)
@@ -322,4 +327,29 @@ test "whichever key is held or mashed, some one answer at an ordinary pace keeps
     expect not answers.is_empty()
     if held is :shove { expect answers.has(:brace) and answers.has(:sidestep) }
   }
+}
+
+test "a man stumbles further for each shove that he has strung together" {
+  var bout = squared_up(), runs = List<Int>()
+  for _ in 0..3 {
+    // Each shove is from the same spot, but he keeps his breath as it is.
+    bout = Bout { ..squared_up(), red: Wrestler { ..standing(-450), action: bout.red.action } }
+    bout = bout.tapped(:red, :shove).after(10).tapped(:blue, :sidestep)
+    while bout.red.action.stance is not :stumble { bout = bout.stepped() }
+    runs.push(bout.red.slide)
+    while bout.red.action.stance is :stumble { bout = bout.stepped() }
+  }
+
+  expect runs == [1100, 1600, 2100]
+}
+
+test "a held sidestep loses to a shove at every second windup, even from the straw" (seed: u64) {
+  var rng = random.new(seed), windups = 0
+  start = squared_up(rng.below(1376))
+  verdict = fight_held_key(:red, :sidestep, :shove, () => {
+    windups += 1
+    if windups % 2 == 1 { 10 + rng.below(8) } else { none }
+  }, start: start)
+
+  expect verdict == :won(:blue)
 }

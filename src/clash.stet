@@ -12,6 +12,9 @@ claim reach >= wrestler.contact_gap
 // How far a shove tips the shover forward. One shove after another adds up to overcommitting.
 const shove_commitment = 300
 
+// How much further a man stumbles for each earlier shove that he hasn't got his breath back from.
+const winded_stumble = 500
+
 pub type Strike =
   | shove(force: Int)
   | pull(force: Int)
@@ -92,10 +95,14 @@ fn after_making(man: Wrestler, made: Strike, target: Wrestler) -> Wrestler {
       ..man.jolted(slide: -300, sway: -force),
       action: man.action.rebounding(),
     }
-    // The further forward he was leaning, the further he runs.
+    // The further forward he was leaning, and the more shoves he has strung together, the further
+    // he runs.
     :dodged_shove => Wrestler {
       ..man.jolted(
-        slide: gap(man, target) / 3 + 800 + max(man.lean, 0) * 2,
+        slide: gap(man, target) / 3
+          + 800
+          + max(man.lean, 0) * 2
+          + (man.action.breath.shoves - 1) * winded_stumble,
         sway: shove_commitment,
       ),
       action: man.action.stumbling(),

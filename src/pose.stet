@@ -120,7 +120,7 @@ pub fn Pose.toward(self, other: Pose, share: F64) -> Pose {
 
 // What he's doing, before his lean is added.
 pub fn in_action(man: Wrestler) -> Pose {
-  done = F64(man.action.age + 1) / F64(man.action.stance.length())
+  done = F64(man.action.age + 1) / F64(man.action.length())
   match man.action.stance {
     :ready => guard.stepping(man.position)
     :windup(move) => guard.toward(wound_up(move), done * 2.0)
