@@ -35,6 +35,9 @@ pub fn draw(edit frame: Frame, state: Game) {
     if state.scene is :fight | :replay {
       words = if is_roomy { status(action) } else { List<Run>() }
       put_at_end(edit frame, frame.rows - 2, side, [balance_meter(shown, side)] + words)
+
+      // This goes over the picture's corner, where there's room for it on a narrow screen too.
+      if action.breath.is_winded() { put_at_end(edit frame, rows_above, side, [winded(action)]) }
     }
   }
 }
@@ -83,6 +86,14 @@ fn status(action: Action) -> List<Run> {
   var runs: List<Run> = [Run { text: commentary.doing(action.stance).pad_end(10), style }]
   if action.queued is some(move) { runs.push(Run { text: "next {move.name}" }) }
   runs
+}
+
+// Says that his next shove is a slow one, and how many he has strung together.
+fn winded(action: Action) -> Run {
+  Run {
+    text: " WINDED ×{action.breath.shoves} ",
+    style: Style { color: :yellow, bold: true, reverse: true },
+  }
 }
 
 // A bead on a bar, which moves the way that he leans on the screen. At either end he falls.

@@ -53,3 +53,37 @@ fn drawn(state: Game) -> Frame {
   draw(edit frame, state)
   frame
 }
+
+test "a man is marked as winded exactly while a shove of his would be slow, or is" {
+  shover = each(Side.all)
+  var state = Game.new(), marked_ticks = 0
+  state.proceed()
+  for _ in 0..200 { state.tick() }
+  state.tap(shover, :shove)
+  for _ in 0..each(39, 75, 76, 100) { state.tick() }
+
+  was_marked = drawn(state).text().contains("WINDED")
+  state.tap(shover, :shove)
+  started = state.age
+  while state.bout.wrestler(shover).action.stance == :windup(:shove) {
+    if drawn(state).text().contains("WINDED") { marked_ticks += 1 }
+    state.tick()
+  }
+
+  expect (state.age - started, marked_ticks) == if was_marked { (25, 25) } else { (16, 0) }
+}
+
+test "the mark is under the winded man's name and counts his shoves, on a narrow screen too" {
+  shover = each(Side.all)
+  var state = Game.new(), frame = Frame.new(each((80, 24), (44, 12)))
+  state.proceed()
+  while state.bout.wrestler(shover).action.breath.shoves < 2 {
+    state.tap(shover, :shove)
+    state.tick()
+  }
+
+  draw(edit frame, state)
+  text = frame.text()
+  indent = if shover is :red { 2 } else { frame.columns - 11 }
+  expect text.lines()[1].trim_end() == " ".repeat(indent) + "WINDED ×2"
+}
