@@ -154,3 +154,64 @@ test "the replay draws what the players saw, however they go on mashing" {
     for _ in 0..3 { screen.next_tick() }
   }
 }
+
+// Red holds W until he has won this many bouts. It stops at the last one's verdict.
+fn won_by_red(bouts: Int) -> Screen {
+  var screen = Screen.new()
+  while screen.app.game.wins.red < bouts {
+    screen.press("w ")
+    screen.next_tick()
+  }
+
+  screen
+}
+
+// Holds Space until this scene is over, and returns how long that took.
+fn Screen.hold_space_through(edit self, scene: game.Scene) -> Duration {
+  start = @elapsed
+  while @app.game.scene == scene {
+    @next_tick()
+    @press(" ")
+  }
+
+  @elapsed - start
+}
+
+test "a held Space leaves the fall its whole time, and the score half a second" {
+  var screen = won_by_red(1)
+  expect screen.hold_space_through(:finish) == 1600ms
+  expect screen.hold_space_through(:score) == 500ms
+  expect screen.app.game.scene is :crouch and screen.app.game.wins == game.Wins { red: 1 }
+}
+
+// The last replay has run to its end, and "RED CHAMPION" has just appeared.
+fn crowned() -> Screen {
+  var screen = won_by_red(3)
+  while screen.app.game.scene is not :score { screen.next_tick() }
+  screen
+}
+
+test "Space starts a new match only once the champion has been up for two seconds" {
+  var screen = crowned()
+  screen.wait(1900ms)
+  screen.press(" ")
+  expect screen.shows("RED  ● ● ●") and not screen.shows("Space")
+  screen.wait(100ms)
+  expect screen.shows("Space: new match")
+
+  // The early Space isn't kept for later.
+  screen.wait(each(100ms, 10s))
+  expect screen.shows("RED  ● ● ●")
+  screen.press(" ")
+  expect screen.app.game.scene is :crouch and screen.app.game.wins == game.Wins {}
+}
+
+test "Space ends a pause over the champion at once, and the pause doesn't count toward his time" {
+  var screen = crowned()
+  screen.wait(1s)
+  screen.app.press(:escape)
+  screen.wait(5s)
+  screen.press(" ")
+  expect not screen.app.game.is_paused and screen.shows("RED  ● ● ●")
+  expect screen.hold_space_through(:score) == 1s
+}
