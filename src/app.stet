@@ -52,6 +52,9 @@ pub fn App.press(edit self, key: Key) {
     not @game.is_paused and @game.differs_only_in_pause(was)
   }
 
+  // No key hurries the fall or the score.
+  claim if was.has_unseen_result() { @game.differs_only_in_pause(was) }
+
   // No other key touches the game, and no key touches the clock.
   claim if keys.promised_tap(key) is none and key is not :escape | :char(' ') {
     identical(@game, was)

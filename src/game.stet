@@ -53,8 +53,20 @@ pub type Game {
       identical(self, Game { ..old self, is_paused: @is_paused })
     }
   }
+  // Nothing but time gets past a result that has yet to be seen, and nothing is kept for later.
+  claim every pub method except [tick] {
+    if (old self).has_unseen_result() {
+      identical(self, Game { ..old self, is_paused: @is_paused })
+    }
+  }
 
 pub fn Game.new() -> Game { Game {} }
+
+// The times as README.md gives them, and not in the ticks that they're here to check.
+pub spec fn Game.has_unseen_result(self) -> Bool {
+  time_due = if max(@wins.red, @wins.blue) >= wins_needed { 2s } else { 500ms }
+  @scene is :finish or (@scene is :score and action.tick * @age < time_due)
+}
 
 // These are for other modules' claims, which can't see the tape.
 pub spec fn Game.differs_only_in_bout(self, other: Game) -> Bool {
