@@ -3,7 +3,6 @@
 ## Open questions
 - The spec queues a tap made during recovery, and is silent on one made earlier in a move. Those are queued too, so that a tap that's a little early isn't lost.
 - Is rule 2 kept well enough in a terminal without Kitty's keyboard protocol? There, Ctrl-I is sent as Tab, so Blue's I is lost while anybody holds Ctrl, though his arrow works. Ctrl-[ is Esc. Alt or Esc with `[` or a capital O starts an arrow, so it can take a capital A or D that comes next, or any letter that arrives in the same read. Taking Tab for a shove would let Red move Blue.
-- Should Space and Esc ignore mashing? A held Space skips the fall, the replay and the score within a tenth of a second, and wipes a won match before its champion is seen. Either player can also pause at any time, which drops the other's taps. The alternative is to ignore Space for a moment after each verdict.
 - Should a stumbler who stops just inside the straw be safe? He can come to rest overlapping the other man, and when the stumble ends they're moved about 5 cm apart each, which can put him out with no further blow. That decides about 1 in 3,000 random bouts. The alternative is for the man with room to give all the ground.
 
 ## Rules that must always hold
@@ -14,6 +13,7 @@
 5. **I lose a bout only by stepping out or falling, and always if I do so first.** If we both do at once, nobody scores and we fight again.
 6. **The replay shows what really happened,** and changes nothing.
 7. **Holding or mashing one key never beats a friend who answers it well** at an ordinary pace, which is 200 to 340 ms after each windup starts.
+8. **No key wipes a result before it's seen.** The fall has its whole 1.6 seconds, the score half a second, and a champion two seconds.
 
 ## Other rules
 - The opening charge is automatic and even. Taps during the crouch or a pause are dropped, and one during the charge is the first move after it.
@@ -27,6 +27,8 @@
 - A bout has no time limit.
 - The caption blames the last blow that sent the loser the way he went, whether he made it or took it.
 - The replay is the last second and a half and the fall, at a third of the speed. The game then waits for Space.
+- A Space that's ignored isn't kept for later, and doesn't lengthen the wait. The top line offers Space only while it works.
+- Either player may pause at any time.
 - Esc and a key that the terminal delivers together count as that key with Alt, so on a slow terminal a tap right behind Esc can cancel the pause.
 - Keys work in either case, and with Ctrl or Alt held. Ctrl-L also redraws the screen. Q quits only on the title screen or in a pause, since it's next to Red's keys.
 - If the terminal stalls, the game loses that time, apart from a tenth of a second. After Ctrl-Z it comes back paused, even if Space or Esc was read along with it.

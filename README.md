@@ -14,7 +14,7 @@ The ring fills the terminal, and looks best at 80 by 24 or larger, with 256 colo
 | Brace | A | J or ← | Bounces a shove off you. |
 | Sidestep | D | L or → | Sends a shover stumbling past, and a hard shover a long way. It's slow to recover from. |
 
-Space starts a bout or skips a replay. Esc pauses, and Q then quits. Ctrl-C quits at any time.
+Space starts a bout or skips a replay. So that a result gets seen, it does nothing during the fall, or for the first half second of the score, or the first two seconds if there's a champion. Time in a pause doesn't count toward those, and Space always ends a pause. Esc pauses, and Q then quits. Ctrl-C quits at any time.
 
 Only taps are needed: the wrestlers charge and close in by themselves. Watch the arm, which turns yellow before a shove and green before a pull. A tap in the middle of a move goes next. Stand still to get your balance back.
 

@@ -41,6 +41,7 @@ pub fn prompt(state: Game) -> Str {
     :crouch | :fight => "Esc: pause"
     :finish => ""
     :replay => "Slow replay   Space: skip"
+    :score if not state.can_proceed() => "Esc: pause"
     :score if state.champion() is not none => "Space: new match   Esc: pause"
     :score if state.bout.verdict() == :dead_heat => "Space: fight it again"
     :score => "Space: next bout   Esc: pause"

@@ -44,21 +44,29 @@ test "the caption says when a man brought it on himself" {
   expect ending(Bout { red: backed_out }) == "Red pulls once too often and goes over the straw."
 }
 
+fn hold_space_until(edit state: Game, scene: game.Scene) {
+  while state.scene != scene {
+    state.tick()
+    state.proceed()
+  }
+}
+
 test "either winner is announced by his own name, and then offered a new match" {
   (winner, name) = each((Side.red, "RED"), (Side.blue, "BLUE"))
   var state = Game.new()
   for _ in 0..game.wins_needed {
-    state.proceed()
+    hold_space_until(edit state, :crouch)
     while state.scene is :crouch | :fight {
       state.tap(winner, :shove)
       state.tick()
     }
 
     expect headline(state) is some((text, side)) and text == "{name} WINS" and side == winner
-    state.proceed()
+    hold_space_until(edit state, :score)
   }
 
   expect headline(state) is some((text, side)) and text == "{name} CHAMPION" and side == winner
+  for _ in 0..100 { state.tick() }
   expect prompt(state).starts_with("Space: new match")
 }
 

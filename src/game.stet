@@ -10,6 +10,10 @@ pub const wins_needed = 3
 pub const crouch_ticks = 80
 const finish_ticks = 80
 
+// How long the score is up before Space can move on from it.
+const score_ticks = 25
+const champion_ticks = 100
+
 // How long the loser takes to hit the ground, once the bout is decided.
 pub const tumble_ticks = 20
 
@@ -99,6 +103,15 @@ pub fn Game.toggle_pause(edit self) {
   @is_paused = not @is_paused
 }
 
+// Whether `proceed` would do anything.
+pub fn Game.can_proceed(self) -> Bool {
+  @is_paused or match @scene {
+    :title | :replay => true
+    :crouch | :fight | :finish => false
+    :score => @age >= if @champion() is none { score_ticks } else { champion_ticks }
+  }
+}
+
 // Ends a pause, or moves on from a scene that's waiting or may be skipped.
 pub fn Game.proceed(edit self) {
   // Only a match that's been won has its score wiped.
@@ -112,18 +125,18 @@ pub fn Game.proceed(edit self) {
   claim if old @is_paused { identical(self, Game { ..old self, is_paused: false }) }
   claim not @is_paused
 
-  claim if not old @is_paused and old @scene is :title | :score { @scene is :crouch and @age == 0 }
-  claim if not old @is_paused and old @scene is :finish | :replay {
-    @scene is :score and @bout == old @bout and @wins == old @wins
+  claim if not old @is_paused and old @scene is :title | :score {
+    (old self).has_unseen_result() or (@scene is :crouch and @age == 0)
   }
 
+  claim if not old @is_paused and old @scene is :replay {
+    @scene is :score and @age == 0 and @bout == old @bout and @wins == old @wins
+  }
+
+  if not @can_proceed() { return }
   if @is_paused { return @toggle_pause() }
 
-  match @scene {
-    :title | :score => @start_bout()
-    :finish | :replay => @enter(:score)
-    :crouch | :fight => {}
-  }
+  if @scene is :replay { @enter(:score) } else { @start_bout() }
 }
 
 fn Game.start_bout(edit self) {
@@ -131,9 +144,7 @@ fn Game.start_bout(edit self) {
 }
 
 fn Game.enter(edit self, scene: Scene) {
-  proved require (@scene, scene) is (:crouch, :fight)
-    | (:finish, :replay)
-    | (:finish | :replay, :score)
+  proved require (@scene, scene) is (:crouch, :fight) | (:finish, :replay) | (:replay, :score)
 
   @scene = scene
   @age = 0

@@ -9,9 +9,19 @@ fn Game.wait_for(edit self, scene: Scene) {
   expect @scene == scene
 }
 
+// Holds Space until this scene begins.
+fn Game.proceed_to(edit self, scene: Scene) {
+  for _ in 0..1000 {
+    if @scene != scene { @proceed() }
+    if @scene != scene { @tick() }
+  }
+
+  expect @scene == scene
+}
+
 // Starts a bout, in which this player holds the key to shove until it's decided.
 fn Game.play(edit self, side: Side) {
-  @proceed()
+  @proceed_to(:crouch)
   @wait_for(:fight)
   for _ in 0..3000 {
     if @scene is not :fight { return }
@@ -54,12 +64,12 @@ test "three wins take the match, and the next starts from nothing" {
   for winner in [Side.blue, :red, :blue, :red, :blue] {
     expect game.champion() is none
     game.play(winner)
-    game.proceed()  // This skips the replay.
+    game.proceed_to(:score)
   }
 
   expect game.champion() == :blue and game.wins == Wins { red: 2, blue: 3 }
-  game.proceed()
-  expect game.scene is :crouch and game.wins == Wins {}
+  game.proceed_to(:crouch)
+  expect game.wins == Wins {}
 }
 
 test "taps before the charge and during a pause are dropped" {
@@ -89,7 +99,7 @@ test "Space is no escape from a bout" {
 // Plays a bout of random taps, and returns it as it was after each tick.
 fn Game.play_at_random(edit self, seed: u64) -> List<Bout> {
   var rng = random.new(seed), seen = List<Bout>()
-  @proceed()
+  @proceed_to(:crouch)
   @wait_for(:fight)
   while @scene is :fight {
     for side in Side.all {
@@ -137,8 +147,7 @@ test "the replay ends with the loser's fall" {
 test "the replay of a very short bout has nothing of the bout before" {
   var game = Game.new()
   game.play(:red)
-  game.wait_for(:score)
-  game.proceed()
+  game.proceed_to(:crouch)
   game.wait_for(:fight)
   game.bout.red.sway = 3000
   opening = game.bout.stepped()
