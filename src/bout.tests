@@ -353,3 +353,47 @@ test "a held sidestep loses to a shove at every second windup, even from the str
 
   expect verdict == :won(:blue)
 }
+
+// This player's stumble has 200 ms to go, with his middle 4 mm inside the straw behind him and the
+// other's 799 mm away.
+fn stumbled_to_the_straw(side: Side) -> Bout {
+  var doing = Action.new().stumbling()
+  while doing.age + 10 < doing.length() { doing = doing.advanced() }
+
+  stumbler = Wrestler { position: -2271, action: doing, has_run_past: true }
+  other = standing(2271 - 799)
+  if side is :red {
+    Bout { red: stumbler, blue: other }
+  } else {
+    Bout { red: other, blue: stumbler }
+  }
+}
+
+test "a man who stumbles to a stop inside the straw stays in, and the other gives ground" {
+  side = each(Side.all)
+  bout = stumbled_to_the_straw(side).after(each(11, 500))
+  expect bout.verdict() is none and bout.wrestler(side).position == -2275
+  expect gap(bout.red, bout.blue) == wrestler.contact_gap
+}
+
+test "a man who was left on the straw is put out by a shove" {
+  side = each(Side.all)
+  shoving = stumbled_to_the_straw(side).after(50).tapped(side.other(), :shove)
+  expect shoving.after(Move.shove.windup).verdict() is none
+
+  bout = shoving.after(Move.shove.windup + 1)
+  expect bout.verdict() == :won(side.other()) and bout.wrestler(side).is_out()
+}
+
+test "a shove into a sidestep loses the bout just when the stumble itself passes the straw" {
+  // A rested, upright man runs 1,100 mm.
+  position = each(1100..1200)
+  bout = squared_up(position).shove_answered(:sidestep, 8).after(100)
+  expect bout.verdict() == if position + 1100 > 2275 { some(:won(:blue)) } else { none }
+}
+
+test "making room doesn't use up the ground that a man needs to stop in" {
+  (slide, verdict) = each<(Int, Verdict?)>((-4, none), (-5, :won(:blue)))
+  parting = stumbled_to_the_straw(:red).after(10)
+  expect Bout { ..parting, red: Wrestler { ..parting.red, slide } }.after(50).verdict() == verdict
+}
