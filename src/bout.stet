@@ -106,6 +106,22 @@ pub fn Bout.stepped(self) -> Bout {
     }
   }
 
+  // A man is out just when his own slide and footwork carry him out, and never to make room.
+  claim every side: Side {
+    result.wrestler(side).is_out() == @moved().wrestler(side).is_out()
+  }
+
+  // After the charge, a man who'd stop inside the straw stays in, and nothing but a new blow uses
+  // up the ground that he needs behind him.
+  claim every side: Side {
+    if @verdict() is none
+        and @wrestler(side).action.stance is not :charge
+        and stopping_point(@wrestler(side)).abs() <= wrestler.ring_radius {
+      not result.wrestler(side).is_out()
+        and stopping_point(untouched.wrestler(side)) >= -wrestler.ring_radius
+    }
+  }
+
   // A blow lands on a man in reach who neither stops it nor strikes at the same tick.
   claim every side: Side {
     every blow: Move {
@@ -171,6 +187,9 @@ spec fn has_taken(blow: Move, before: Wrestler, after: Wrestler) -> Bool {
     after.slide > before.slide and after.sway >= before.sway
   }
 }
+
+// Where the blows so far would leave him.
+spec fn stopping_point(man: Wrestler) -> Int { man.position + man.slide }
 
 spec fn is_acted_on(before: Wrestler, after: Wrestler) -> Bool {
   is_driven_back = before.slide < 0 and before.action.stance is not :charge
