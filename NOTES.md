@@ -3,7 +3,6 @@
 ## Open questions
 - The spec queues a tap made during recovery, and is silent on one made earlier in a move. Those are queued too, so that a tap that's a little early isn't lost.
 - Is rule 2 kept well enough in a terminal without Kitty's keyboard protocol? There, Ctrl-I is sent as Tab, so Blue's I is lost while anybody holds Ctrl, though his arrow works. Ctrl-[ is Esc. Alt or Esc with `[` or a capital O starts an arrow, so it can take a capital A or D that comes next, or any letter that arrives in the same read. Taking Tab for a shove would let Red move Blue.
-- Should a stumbler who stops just inside the straw be safe? He can come to rest overlapping the other man, and when the stumble ends they're moved about 5 cm apart each, which can put him out with no further blow. That decides about 1 in 3,000 random bouts. The alternative is for the man with room to give all the ground.
 
 ## Rules that must always hold
 1. **Neither side is favoured.** Swapping sides gives the mirrored result, and it doesn't matter whose tap the terminal reports first within a tick.
@@ -14,6 +13,7 @@
 6. **The replay shows what really happened,** and changes nothing.
 7. **Holding or mashing one key never beats a friend who answers it well** at an ordinary pace, which is 200 to 340 ms after each windup starts.
 8. **No key wipes a result before it's seen.** The fall has its whole 1.6 seconds, the score half a second, and a champion two seconds.
+9. **I go out only because of a blow or my own move,** and never just to make room.
 
 ## Other rules
 - The opening charge is automatic and even. Taps during the crouch or a pause are dropped, and one during the charge is the first move after it.
@@ -23,6 +23,7 @@
 - Any shove winds a man, from the tick when it comes out of its windup, whether it lands, misses or is stopped. Nothing else does. His breath comes back at any tick but those of a shove's windup.
 - A sidestepped man runs half a metre further for each earlier shove since he last had his breath.
 - A pull from a man who's far back on his heels may be too weak to tip the other forward, but never tips him backward.
+- Two men who overlap each give half the ground, and the one with room gives what the other can't. Ground that a man is still going to slide over doesn't count as room.
 - A stumble can leave the wrestlers at each other's ends. Their keys and their parts of the scoreboard stay where they were.
 - A bout has no time limit.
 - The caption blames the last blow that sent the loser the way he went, whether he made it or took it.

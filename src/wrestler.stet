@@ -115,11 +115,18 @@ fn Wrestler.righting(self) -> Int {
   }
 }
 
-// Two bodies can't share the same ground, so each gives way by half of any overlap. A wrestler
-// who's stumbling goes past the other, and not into him.
+// Two bodies can't share the same ground, so each gives way by half of any overlap, and a man who
+// has room gives what the other can't. A wrestler who's stumbling goes past the other, and not
+// into him.
 pub fn Wrestler.kept_apart(self, other: Wrestler) -> Wrestler {
   if @action.stance is :stumble or other.action.stance is :stumble { return self }
 
-  overlap = contact_gap - gap(self, other)
-  Wrestler { ..self, position: @position - (overlap / 2).clamp(0, top_speed) }
+  needed = (contact_gap - gap(self, other)).clamp(0, 2 * top_speed)
+  share = max(needed / 2, needed - other.room_behind())
+  Wrestler { ..self, position: @position - min(share, @room_behind()) }
+}
+
+// How much ground he can give and still stop inside the straw. A man who's out stays where he is.
+fn Wrestler.room_behind(self) -> Int {
+  if @is_out() { 0 } else { max(ring_radius + @position + min(@slide, 0), 0) }
 }
