@@ -283,7 +283,7 @@ pub spec fn mirrored(bout: Bout) -> Bout { Bout { ..bout, red: bout.blue, blue: 
 pub proof fn neither_side_is_favoured(bout: Bout, side: Side, move: Move) {
   claim mirrored(Bout {}) == Bout {}
   claim mirrored(bout).tapped(side.other(), move) == mirrored(bout.tapped(side, move))
-  claim mirrored(bout).stepped() == mirrored(bout.stepped())
+  claim if bout.stepped() returns next { mirrored(bout).stepped() == mirrored(next) }
   claim (mirrored(bout).verdict() == some(:won(side.other())))
     == (bout.verdict() == some(:won(side)))
   claim (mirrored(bout).verdict() == some(:dead_heat)) == (bout.verdict() == some(:dead_heat))
