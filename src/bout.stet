@@ -239,6 +239,17 @@ fn Bout.facing_each_other(self) -> Bout {
 }
 
 fn Bout.kept_apart(self) -> Bout {
+  // One man with room is enough to part them, at 200 mm a tick and to within the odd millimetre.
+  claim every side: Side {
+    if @verdict() is none
+        and @red.action.stance is not :stumble
+        and @blue.action.stance is not :stumble
+        and min(@wrestler(side).position, stopping_point(@wrestler(side)))
+          >= 200 - wrestler.ring_radius {
+      gap(result.red, result.blue) >= min(gap(@red, @blue) + 200, wrestler.contact_gap - 1)
+    }
+  }
+
   Bout { ..self, red: @red.kept_apart(@blue), blue: @blue.kept_apart(@red) }
 }
 
