@@ -1,12 +1,11 @@
 # Notes
 
 ## Open questions
-- The spec queues a tap made during recovery, and is silent on one made earlier in a move. Those are queued too, so that a tap that's a little early isn't lost.
-- Is rule 2 kept well enough in a terminal without Kitty's keyboard protocol? There, Ctrl-I is sent as Tab, so Blue's I is lost while anybody holds Ctrl, though his arrow works. Ctrl-[ is Esc. Alt or Esc with `[` or a capital O starts an arrow, so it can take a capital A or D that comes next, or any letter that arrives in the same read. Taking Tab for a shove would let Red move Blue.
+None.
 
 ## Rules that must always hold
 1. **Neither side is favoured.** Swapping sides gives the mirrored result, and it doesn't matter whose tap the terminal reports first within a tick.
-2. **My friend's keys never swallow my taps,** however they mash or hold them.
+2. **My friend's keys never swallow my taps,** however they mash or hold them, apart from the few keys that README.md says some terminals garble.
 3. **My latest tap goes next, and nothing piles up behind it.** When I stop tapping, I make at most one more move.
 4. **Every move has its whole windup and then a helpless recovery.** No tap cuts either short.
 5. **I lose a bout only by stepping out or falling, and always if I do so first.** If we both do at once, nobody scores and we fight again.
@@ -30,6 +29,5 @@
 - The replay is the last second and a half and the fall, at a third of the speed. The game then waits for Space.
 - A Space that's ignored isn't kept for later, and doesn't lengthen the wait. The top line offers Space only while it works.
 - Either player may pause at any time.
-- Esc and a key that the terminal delivers together count as that key with Alt, so on a slow terminal a tap right behind Esc can cancel the pause.
 - Keys work in either case, and with Ctrl or Alt held. Ctrl-L also redraws the screen. Q quits only on the title screen or in a pause, since it's next to Red's keys.
 - If the terminal stalls, the game loses that time, apart from a tenth of a second. After Ctrl-Z it comes back paused, even if Space or Esc was read along with it.

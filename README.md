@@ -16,7 +16,7 @@ The ring fills the terminal, and looks best at 80 by 24 or larger, with 256 colo
 
 Space starts a bout or skips a replay. So that a result gets seen, it does nothing during the fall, or for the first half second of the score, or the first two seconds if there's a champion. Time in a pause doesn't count toward those, and Space always ends a pause. Esc pauses, and Q then quits. Ctrl-C quits at any time.
 
-Only taps are needed: the wrestlers charge and close in by themselves. Watch the arm, which turns yellow before a shove and green before a pull. A tap in the middle of a move goes next. Stand still to get your balance back.
+Only taps are needed: the wrestlers charge and close in by themselves. Watch the arm, which turns yellow before a shove and green before a pull. A tap at any point in a move goes next. Stand still to get your balance back.
 
 A shove leaves you **winded** for 1.2 seconds, and the screen says so under your name. A shove that you start while you're winded has a windup of 500 ms in place of 320 ms, and winds you again. The mark counts the shoves that you string together like that, and the more there are, the further a sidestep sends you.
 
@@ -28,6 +28,12 @@ So holding a key loses to a friend who taps once for each windup, 200 to 340 ms 
 | Pull | Shoves |
 | Brace | Pulls |
 | Sidestep | Pulls. With no room behind you, shove at every second windup instead. |
+
+## Keys that some terminals garble
+A terminal without Kitty's keyboard protocol sends a few different keys as the same bytes:
+- **Blue's I under Ctrl** is sent as Tab, so it's lost while anybody holds Ctrl. His ↑ still works. Tab isn't a shove, since that would let Red move Blue.
+- **`[` or a capital O after Alt or Esc** starts an arrow. So it can take a capital A or D that comes next, or any letter that arrives along with it. Ctrl-[ is Esc.
+- **A key that arrives together with Esc** counts as that key with Alt. So on a slow terminal, a tap right behind Esc can cancel the pause.
 
 ## What's proved
 These hold unless a number overflows, which is checked at run time. They start from a key that has been read, and stop at the bout that's handed over to be drawn.
@@ -42,7 +48,7 @@ These hold unless a number overflows, which is checked at run time. They start f
 ## What's only tested
 - How far each clash moves and tips a man.
 - That each key held down can be beaten by a player whose timing varies from tap to tap. That covers each answer in the table above, and keys that are tapped five or more times a second. A player who takes 200 ms can afford one late brace.
-- Turning the terminal's bytes into keys, including a tap while the other player floods the keyboard or holds Ctrl or Alt. NOTES.md lists the few that some terminals garble.
+- Turning the terminal's bytes into keys, including a tap while the other player floods the keyboard or holds Ctrl or Alt. That leaves out the garbled keys above.
 - That the game keeps to the clock, and comes back paused from Ctrl-Z.
 - That the replay is long enough to have the deciding blow, and ends with the fall.
 - The picture, the meters and the captions, and that they show the replay as it was seen.

@@ -100,6 +100,11 @@ test "Ctrl-I is Blue's shove, in a terminal that can tell it from Tab" {
     and later.contains(end_of_exact_keys)
 }
 
+test "Tab is nobody's move" {
+  screen = screen_after(["\t"])
+  expect screen.contains("charging") and not screen.contains("next")
+}
+
 test "a tap counts while the other player holds Alt, and doesn't pause" {
   screen = screen_after(["\x1bi"])
   expect screen.contains("next shove charging") and screen.contains("Esc: pause")
