@@ -40,15 +40,19 @@ These hold unless a number overflows, which is checked at run time. They start f
 - **Sides.** Over any number of matches, swapping the players' taps gives the mirrored bouts, replays, score and champion. It doesn't matter which of the two players' taps comes first within a tick.
 - **Keys.** During a bout, each key in the table, in either case, is a tap of that move for that player, and does nothing else. Apart from those and the terminal's Ctrl-C and Ctrl-Z, only Space and Esc touch the game, and in a bout they only pause or resume it. Q quits only from the title or a pause.
 - **Taps.** A tap starts its own wrestler's move or becomes his one waiting move, and doesn't touch the other wrestler. A waiting move is kept until it starts, he taps again or the bout ends. It starts at the very tick when he's free, and only once.
-- **Timing.** Every move has its whole windup, and leads to a whole recovery, or for a shove that's stopped, a rebound or a stumble that's at least as long. No tap or clash shortens or lengthens any of those.
+- **Timing.** Every move has its whole windup, and leads to a whole recovery, or for a shove that's stopped, a rebound or a stumble that's at least as long. No tap or clash shortens or lengthens any of those. A shove's windup is the longer one just when he's winded, and that's settled when it starts.
 - **Blows.** Nobody is jolted except at the tick when a shove or a pull completes its windup. Only a brace or a sidestep that's up at that tick stops a shove, and only a sidestep stops a pull. Otherwise a man in reach is driven back or dragged forward, and so one who's recovering always is. Stopping a shove uses the defence up, and a man who sidesteps one is neither driven back nor tipped by it. Two men chest to chest are in reach, and a man out of reach isn't touched. How hard a blow is, how a man's drag forward turns into ground, and what two blows at the same tick do, are only tested.
+- **The straw.** Parting two bodies never puts a man out, and never saves one who's been carried out. If the blows so far would leave him inside the straw, it doesn't use up the ground that he needs to stop in. Two men who overlap are parted if either has 20 cm of room, unless one is stumbling.
 - **The verdict.** Every bout starts even, and ends at the first tick when somebody is out or down, and in no other way short of quitting. If only one is, the other gets one win. If both are, nobody scores. Nothing else changes the score until a match has been won, and the champion is the one player with three wins.
+- **The result.** During the fall, the score's first half second and a champion's first two seconds, a key can do nothing to the game but pause or resume it. Time in a pause doesn't count.
 - **The replay.** It goes through the last ticks of this bout and no other, in order, up to the verdict. Neither watching nor skipping it changes the bout or the score.
 
 ## What's only tested
-- How far each clash moves and tips a man.
+- How far each clash moves and tips a man, and how two men share the ground when they're parted.
+- What winds a man, for how long, and that the screen shows it.
 - That each key held down can be beaten by a player whose timing varies from tap to tap. That covers each answer in the table above, and keys that are tapped five or more times a second. A player who takes 200 ms can afford one late brace.
 - Turning the terminal's bytes into keys, including a tap while the other player floods the keyboard or holds Ctrl or Alt. That leaves out the garbled keys above.
+- That the fall lasts 1.6 seconds, that Space works as soon as a wait is over, and that the top line offers it just while it works.
 - That the game keeps to the clock, and comes back paused from Ctrl-Z.
 - That the replay is long enough to have the deciding blow, and ends with the fall.
 - The picture, the meters and the captions, and that they show the replay as it was seen.

@@ -17,7 +17,7 @@ const champion_ticks = 100
 // How long the loser takes to hit the ground, once the bout is decided.
 pub const tumble_ticks = 20
 
-// The replay covers this much of the bout's end, which is longer than any exchange.
+// The replay covers this much of the bout's end, which is enough to have the deciding blow.
 const tape_ticks = 75
 const replay_slowness = 3
 
