@@ -8,24 +8,30 @@ None.
 2. **My friend's keys never swallow my taps,** however they mash or hold them, apart from the few keys that README.md says some terminals garble.
 3. **My latest tap goes next, and nothing piles up behind it.** When I stop tapping, I make at most one more move.
 4. **Every move has its whole windup and then a helpless recovery.** No tap cuts either short.
-5. **I lose a bout only by stepping out or falling, and always if I do so first.** If we both do at once, nobody scores and we fight again.
+5. **I lose a bout only by being out or falling, and always if I'm the first.** If we both go at once, nobody scores and we fight again.
 6. **The replay shows what really happened,** and changes nothing.
-7. **Holding or mashing one key never beats a friend who answers it well** at an ordinary pace, which is 200 to 340 ms after each windup starts.
+7. **Holding or mashing one key never beats a friend who answers it well** at an ordinary pace, which is 200 to 340 ms after each windup starts. That goes for a bout that's fought again too.
 8. **No key wipes a result before it's seen.** The fall has its whole 1.6 seconds, the score half a second, and a champion two seconds.
-9. **I go out only because of a blow or my own move,** and never just to make room.
+9. **I go out only because of a blow, my own move or the closing ring,** and never just to make room.
+10. **Whatever we tap, a bout has its verdict within 24.1 seconds of fighting,** or 14.1 if it's being fought again.
+11. **The straw that I see, live or in the replay, is the straw that I'm judged by,** and it favours neither side.
+12. **Until the straw moves, the clock makes no difference to a bout.**
 
 ## Other rules
 - The opening charge is automatic and even. Taps during the crouch or a pause are dropped, and one during the charge is the first move after it.
-- A tick is 20 ms, so a dead heat means losing within the same 20 ms.
-- A wrestler is out when his middle passes the straw. With his heels on it, a shove moves him half as far and tips him further.
+- A tick is 20 ms, so a dead heat means losing within the same 20 ms, even if one man is further out.
+- The straw moves first in a tick, and everything in that tick goes by where it now is. It never pushes or tips anybody, and it stops at the verdict.
+- A wrestler is out when his middle is past the straw, whether he moved or it did. Exactly on it is in, but a ring that has closed to nothing holds nobody.
+- His heels are on the straw within 350 mm of where it now is behind him. Then a shove moves him half as far and tips him further.
 - A brace or a sidestep stops one shove, and its recovery then starts at once. A sidestep also makes a pull miss.
 - Any shove winds a man, from the tick when it comes out of its windup, whether it lands, misses or is stopped. Nothing else does. His breath comes back at any tick but those of a shove's windup.
 - A sidestepped man runs half a metre further for each earlier shove since he last had his breath.
 - A pull from a man who's far back on his heels may be too weak to tip the other forward, but never tips him backward.
-- Two men who overlap each give half the ground, and the one with room gives what the other can't. Ground that a man is still going to slide over doesn't count as room.
+- Two men who overlap each give half the ground, and the one with room gives what the other can't. Ground that a man is still going to slide over doesn't count as room. Once the ring has begun to close, nor does the 250 mm inside the straw. Two men who have no room stay overlapped.
 - A stumble can leave the wrestlers at each other's ends. Their keys and their parts of the scoreboard stay where they were.
-- A bout has no time limit.
-- The caption blames the last blow that sent the loser the way he went, whether he made it or took it.
+- A bout's clock starts with the charge, and stops in a pause. The straw is 2,275 mm from the centre for 15 seconds, or for 5 after any dead heat, and then comes in by 5 mm at every tick.
+- Each number of the countdown is up for a whole second, and the last ends with the straw's first step. So in a first bout the 3 appears at 12.02 seconds.
+- A man who's out in a closing ring was "caught" by it, unless that tick took him further from the centre. For any other loss, the caption blames the last blow that sent the loser the way he went, whether he made it or took it.
 - The replay is the last second and a half and the fall, at a third of the speed. The game then waits for Space.
 - A Space that's ignored isn't kept for later, and doesn't lengthen the wait. The top line offers Space only while it works.
 - Either player may pause at any time.
