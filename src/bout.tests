@@ -397,3 +397,25 @@ test "making room doesn't use up the ground that a man needs to stop in" {
   parting = stumbled_to_the_straw(:red).after(10)
   expect Bout { ..parting, red: Wrestler { ..parting.red, slide } }.after(50).verdict() == verdict
 }
+
+// The checksums were recorded from the game as it was before the ring could close.
+test "until the straw moves, bouts of random taps go as they always have" {
+  (start, ticks, expected) =
+    each((Bout {}, 750, -5881963861327381470), (Bout {}, 250, -1722758951455526197))
+  var rng = random.new(1), checksum = 0
+  for round in 0..300 {
+    var bout = start
+    for _ in 0..ticks {
+      for side in Side.all {
+        if rng.below(10 + round) == 0 { bout = bout.tapped(side, Move.all[rng.below(4)]) }
+      }
+
+      bout = bout.after(1)
+      for number in [bout.red.position, bout.red.lean, bout.blue.position, bout.blue.lean] {
+        checksum = checksum *% 31 +% number
+      }
+    }
+  }
+
+  expect checksum == expected
+}
