@@ -1,9 +1,9 @@
 // The hall, the crowd and the ring, seen from the side and a little above.
 import vectors { vec2 }
 import ./picture { Ink, Picture, Point, is_in_oval }
-import ./wrestler
+import ./ring
 
-pub const ring_radius = F64(wrestler.ring_radius) / 1000.0
+pub const ring_radius = F64(ring.full_radius) / 1000.0
 
 // How deep the ring looks from here, from its middle to the near straw.
 const ring_depth = 0.42

@@ -4,6 +4,7 @@
 // That's what keeps it fair, so never update one of them from the other's new state.
 import ./action { Action, Move }
 import ./clash
+import ./ring { Ring }
 import ./side { Side }
 import ./wrestler { Wrestler, gap }
 
@@ -12,6 +13,7 @@ pub data Bout {
   blue: Wrestler = Wrestler {},
   // Whether they have passed each other, which puts Red on the right.
   has_changed_ends: Bool = false,
+  ring: Ring = Ring {},
 }
 
 pub type Verdict = won(Side) | dead_heat
@@ -25,7 +27,7 @@ pub fn Bout.tapped(self, side: Side, move: Move) -> Bout {
   claim result.wrestler(side)
     == Wrestler { ..@wrestler(side), action: @wrestler(side).action.tapped(move) }
   claim result.wrestler(side.other()) == @wrestler(side.other())
-  claim result.has_changed_ends == @has_changed_ends
+  claim result.has_changed_ends == @has_changed_ends and result.ring == @ring
 
   match side {
     :red => Bout { ..self, red: Wrestler { ..@red, action: @red.action.tapped(move) } }
@@ -106,19 +108,21 @@ pub fn Bout.stepped(self) -> Bout {
     }
   }
 
-  // A man is out just when his own slide and footwork carry him out, and never to make room.
+  // A man is out just when his own slide and footwork leave him past the straw, and never to make
+  // room.
   claim every side: Side {
-    result.wrestler(side).is_out() == @moved().wrestler(side).is_out()
+    result.wrestler(side).is_out(result.ring) == @moved().wrestler(side).is_out(result.ring)
   }
 
-  // After the charge, a man who'd stop inside the straw stays in, and nothing but a new blow uses
-  // up the ground that he needs behind him.
+  // After the charge, a man who'd stop inside the straw stays in unless it comes past him, and
+  // nothing but a new blow uses up the ground that he needs behind him.
   claim every side: Side {
     if @verdict() is none
         and @wrestler(side).action.stance is not :charge
-        and stopping_point(@wrestler(side)).abs() <= wrestler.ring_radius {
-      not result.wrestler(side).is_out()
-        and stopping_point(untouched.wrestler(side)) >= -wrestler.ring_radius
+        and stopping_point(@wrestler(side)).abs() <= result.ring.radius()
+        and not @wrestler(side).is_out(result.ring) {
+      not result.wrestler(side).is_out(result.ring)
+        and stopping_point(untouched.wrestler(side)) >= -result.ring.radius()
     }
   }
 
@@ -228,14 +232,15 @@ spec fn runs_its_course(before: Action, after: Action) -> Bool {
   }
 }
 
+// The straw moves in this first stage, so that the whole tick goes by where it now is.
 fn Bout.moved(self) -> Bout {
   distance = gap(@red, @blue)
-  Bout { ..self, red: @red.moved(distance), blue: @blue.moved(distance) }
+  Bout { ..self, ring: @ring.advanced(), red: @red.moved(distance), blue: @blue.moved(distance) }
 }
 
 fn Bout.facing_each_other(self) -> Bout {
   if gap(@red, @blue) >= 0 { return self }
-  Bout { red: @red.turned(), blue: @blue.turned(), has_changed_ends: not @has_changed_ends }
+  Bout { ..self, red: @red.turned(), blue: @blue.turned(), has_changed_ends: not @has_changed_ends }
 }
 
 fn Bout.kept_apart(self) -> Bout {
@@ -244,13 +249,12 @@ fn Bout.kept_apart(self) -> Bout {
     if @verdict() is none
         and @red.action.stance is not :stumble
         and @blue.action.stance is not :stumble
-        and min(@wrestler(side).position, stopping_point(@wrestler(side)))
-          >= 200 - wrestler.ring_radius {
+        and min(@wrestler(side).position, stopping_point(@wrestler(side))) >= 200 - @ring.radius() {
       gap(result.red, result.blue) >= min(gap(@red, @blue) + 200, wrestler.contact_gap - 1)
     }
   }
 
-  Bout { ..self, red: @red.kept_apart(@blue), blue: @blue.kept_apart(@red) }
+  Bout { ..self, red: @red.kept_apart(@blue, @ring), blue: @blue.kept_apart(@red, @ring) }
 }
 
 fn Bout.advanced(self) -> Bout {
@@ -262,18 +266,19 @@ fn Bout.advanced(self) -> Bout {
 }
 
 fn Bout.clashed(self) -> Bout {
-  Bout { ..self, red: clash.settled(@red, @blue), blue: clash.settled(@blue, @red) }
+  Bout { ..self, red: clash.settled(@red, @blue, @ring), blue: clash.settled(@blue, @red, @ring) }
 }
 
 // This is none while both wrestlers are on their feet in the ring.
 pub fn Bout.verdict(self) -> Verdict? {
-  claim (result is none) == (is_standing_in_ring(@red) and is_standing_in_ring(@blue))
+  claim (result is none) == (is_standing_in_ring(@red, @ring) and is_standing_in_ring(@blue, @ring))
   claim every side: Side {
     (result == some(:won(side)))
-      == (is_standing_in_ring(@wrestler(side)) and not is_standing_in_ring(@wrestler(side.other())))
+      == (is_standing_in_ring(@wrestler(side), @ring)
+        and not is_standing_in_ring(@wrestler(side.other()), @ring))
   }
 
-  match (@red.has_lost(), @blue.has_lost()) {
+  match (@red.has_lost(@ring), @blue.has_lost(@ring)) {
     (false, false) => none
     (false, true) => :won(:red)
     (true, false) => :won(:blue)
@@ -281,8 +286,9 @@ pub fn Bout.verdict(self) -> Verdict? {
   }
 }
 
-pub spec fn is_standing_in_ring(man: Wrestler) -> Bool {
-  -wrestler.ring_radius <= man.position <= wrestler.ring_radius
+pub spec fn is_standing_in_ring(man: Wrestler, ring: Ring) -> Bool {
+  ring.radius() > 0
+    and -ring.radius() <= man.position <= ring.radius()
     and -wrestler.falling_lean < man.lean < wrestler.falling_lean
 }
 

@@ -105,7 +105,7 @@ test "a shove into a sidestep stumbles past, and they change ends" {
 test "a hard shove into a sidestep goes over the straw, where a light one stops short" {
   expect squared_up(500).shove_answered(:sidestep, 8).after(50).verdict() is none
   bout = squared_up(500, red_lean: 450).shove_answered(:sidestep, 8).after(50)
-  expect bout.verdict() == :won(:blue) and bout.red.is_out()
+  expect bout.verdict() == :won(:blue) and bout.red.is_out(bout.ring)
 }
 
 test "a sidestep that's too early is caught in its recovery" {
@@ -131,7 +131,7 @@ test "a pull from a man who's far back on his heels doesn't push the other over"
 
 test "a pull with no room behind steps out" {
   bout = squared_up(-2100).tapped(:red, :pull).after(60)
-  expect bout.verdict() == :won(:blue) and bout.red.is_out()
+  expect bout.verdict() == :won(:blue) and bout.red.is_out(bout.ring)
 }
 
 test "of two shoves, the earlier or the better balanced gains ground" {
@@ -382,7 +382,7 @@ test "a man who was left on the straw is put out by a shove" {
   expect shoving.after(Move.shove.windup).verdict() is none
 
   bout = shoving.after(Move.shove.windup + 1)
-  expect bout.verdict() == :won(side.other()) and bout.wrestler(side).is_out()
+  expect bout.verdict() == :won(side.other()) and bout.wrestler(side).is_out(bout.ring)
 }
 
 test "a shove into a sidestep loses the bout just when the stumble itself passes the straw" {
@@ -418,4 +418,62 @@ test "until the straw moves, bouts of random taps go as they always have" {
   }
 
   expect checksum == expected
+}
+
+// The bout this long after the start of the charge, or as it was when it ended.
+fn Bout.at(self, time: Duration) -> Bout { @after(time.ms() / 20 - @ring.age) }
+
+fn Bout.clock(self) -> Duration { 20ms * @ring.age }
+
+test "two men who never tap are still in when the straw reaches them, and then go out together" {
+  bout = Bout {}.at(22.3s)
+  expect bout.ring.radius() == 450 and bout.verdict() is none
+  expect bout.red == standing(-450) and bout.blue == standing(-450)
+  expect bout.stepped().verdict() == :dead_heat
+}
+
+test "the ground that one shove wins decides a bout in which nobody taps again" {
+  side = each(Side.all)
+  bout = Bout {}.at(2s).tapped(side, :shove).at(1m)
+  expect bout.wrestler(side).position == -17 and bout.wrestler(side.other()).position == -883
+  expect bout.verdict() == :won(side) and bout.clock() == 20.58s
+}
+
+test "the ring catches the man who's further out after they've changed ends" {
+  side = each(Side.all)
+  bout = Bout {}.at(2s).tapped(side, :shove).at(2.1s).tapped(side.other(), :sidestep).at(1m)
+  expect bout.has_changed_ends
+  expect bout.wrestler(side).position == -700 and bout.wrestler(side.other()).position == -200
+  expect bout.verdict() == :won(side.other()) and bout.clock() == 21.32s
+}
+
+test "a man digs his heels into the straw that has come up behind him" {
+  side = each(Side.all)
+  landed = Bout {}.at(21s).tapped(side, :shove).at(21.32s)
+  expect landed.ring.radius() == 695 and landed.wrestler(side.other()).slide == -220
+  expect landed.at(1m).verdict() == :won(side) and landed.at(1m).clock() == 21.56s
+}
+
+test "a shove goes by where the straw is at the very tick when it lands" {
+  // At 20.9 s the straw comes to 800 mm, which is 350 behind him.
+  (landing, slide) = each((20.88s, -440), (20.9s, -220))
+  expect Bout {}.at(landing - 320ms).tapped(:red, :shove).at(landing).blue.slide == slide
+}
+
+test "two men whom the straw passes at one tick make a dead heat, though one is further out" {
+  bout = Bout { red: standing(-454), blue: standing(-451), ring: Ring { age: 1114 } }
+
+  // Bracing keeps them from closing in.
+  expect bout.verdict() is none
+  expect bout.tapped(:red, :brace).tapped(:blue, :brace).stepped().verdict() == :dead_heat
+}
+
+test "whichever keys the two hold, there's a verdict within 24.1 seconds" {
+  (red_move, blue_move) = (each(Move.all), each(Move.all))
+  var bout = Bout {}
+  for _ in 0..1205 {
+    bout = bout.tapped(:red, red_move).tapped(:blue, blue_move).after(1)
+  }
+
+  expect bout.verdict() is not none
 }

@@ -2,6 +2,7 @@
 //
 // A shove beats a pull, a pull beats a brace, and a brace or a sidestep beats a shove. Balance and
 // footing decide by how much.
+import ./ring { Ring }
 import ./wrestler { Blow, Wrestler, gap }
 
 pub const reach = 1350
@@ -58,19 +59,19 @@ fn pull_force(attacker: Wrestler, target: Wrestler) -> Int {
 }
 
 // How far a shove drives a wrestler. With his heels on the straw he gives half the ground.
-fn ground_given(target: Wrestler, force: Int) -> Int {
-  if target.has_heels_on_straw() { force / 2 } else { force }
+fn ground_given(target: Wrestler, force: Int, ring: Ring) -> Int {
+  if target.has_heels_on_straw(ring) { force / 2 } else { force }
 }
 
 // The wrestler after both his own strike and his opponent's, if either lands at this tick.
-pub fn settled(man: Wrestler, opponent: Wrestler) -> Wrestler {
+pub fn settled(man: Wrestler, opponent: Wrestler, ring: Ring) -> Wrestler {
   var next = man
   if strike(man, opponent) is some(made) {
-    next = noted(:made(made), next, after_making(next, made, opponent))
+    next = noted(:made(made), next, after_making(next, made, opponent, ring))
   }
 
   if strike(opponent, man) is some(taken) and taken is not :missed_shove | :missed_pull {
-    next = noted(:taken(taken), next, after_taking(next, taken, opponent))
+    next = noted(:taken(taken), next, after_taking(next, taken, opponent, ring))
   }
 
   next
@@ -85,9 +86,10 @@ fn noted(blow: Blow, before: Wrestler, after: Wrestler) -> Wrestler {
   }
 }
 
-fn after_making(man: Wrestler, made: Strike, target: Wrestler) -> Wrestler {
+fn after_making(man: Wrestler, made: Strike, target: Wrestler, ring: Ring) -> Wrestler {
   match made {
-    :shove(force) => man.jolted(slide: ground_given(target, force) * 3 / 4, sway: shove_commitment)
+    :shove(force) =>
+      man.jolted(slide: ground_given(target, force, ring) * 3 / 4, sway: shove_commitment)
     :missed_shove => man.jolted(slide: 300, sway: shove_commitment + 100)
     :pull(_) => man.jolted(slide: -300, sway: -240)
     :missed_pull => man.jolted(slide: -300, sway: -400)
@@ -111,16 +113,16 @@ fn after_making(man: Wrestler, made: Strike, target: Wrestler) -> Wrestler {
   }
 }
 
-fn after_taking(man: Wrestler, taken: Strike, attacker: Wrestler) -> Wrestler {
+fn after_taking(man: Wrestler, taken: Strike, attacker: Wrestler, ring: Ring) -> Wrestler {
   match taken {
     // What the straw saves him in ground, he pays for in balance.
     :shove(force) => {
-      ground = ground_given(man, force)
+      ground = ground_given(man, force, ring)
       man.jolted(slide: -ground, sway: -force * 3 / 5 - (force - ground))
     }
     :pull(force) => man.jolted(slide: 300, sway: force)
     :blocked_shove(force) => Wrestler {
-      ..man.jolted(slide: -ground_given(man, force) / 5, sway: -force / 4),
+      ..man.jolted(slide: -ground_given(man, force, ring) / 5, sway: -force / 4),
       action: man.action.spent(),
     }
     // He pivots into the place that the shover has left.

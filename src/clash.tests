@@ -21,28 +21,37 @@ test "a shove is harder on a man who's pulling or helpless" {
     Wrestler { ..idle, action: idle.action.stumbling() },
   )
 
-  expect settled(exposed, delivering(:shove)).slide < settled(idle, delivering(:shove)).slide - 100
+  expect settled(exposed, delivering(:shove), Ring {}).slide
+    < settled(idle, delivering(:shove), Ring {}).slide - 100
 }
 
 test "a pull is stronger on a man who's bracing" {
-  expect settled(delivering(:brace), delivering(:pull)).sway
-    > settled(idle, delivering(:pull)).sway + 100
+  expect settled(delivering(:brace), delivering(:pull), Ring {}).sway
+    > settled(idle, delivering(:pull), Ring {}).sway + 100
 }
 
 test "a miss tips a man further than a blow that lands" {
   distant = Wrestler { ..idle, position: -1500 }
-  expect settled(delivering(:shove), distant).sway > settled(delivering(:shove), idle).sway > 0
-  expect settled(delivering(:pull), distant).sway < settled(delivering(:pull), idle).sway < 0
+  expect settled(delivering(:shove), distant, Ring {}).sway
+    > settled(delivering(:shove), idle, Ring {}).sway
+    > 0
+  expect settled(delivering(:pull), distant, Ring {}).sway
+    < settled(delivering(:pull), idle, Ring {}).sway
+    < 0
 }
 
 test "a man who trades shoves feels both his own and the other's" {
   shover = delivering(:shove)
-  (traded, made, taken) = (settled(shover, shover), settled(shover, idle), settled(idle, shover))
+  (traded, made, taken) = (
+    settled(shover, shover, Ring {}),
+    settled(shover, idle, Ring {}),
+    settled(idle, shover, Ring {}),
+  )
   expect traded.slide == made.slide + taken.slide and traded.sway == made.sway + taken.sway
 }
 
 test "a second stumble starts face to face, as the first did" {
   shover = Wrestler { ..delivering(:shove), has_run_past: true }
-  stumbler = settled(shover, delivering(:sidestep))
+  stumbler = settled(shover, delivering(:sidestep), Ring {})
   expect stumbler.action.stance is :stumble and not stumbler.has_back_turned()
 }

@@ -2,6 +2,7 @@
 import ./action { Stance }
 import ./bout { Bout }
 import ./game { Game }
+import ./ring { Ring }
 import ./side { Side }
 import ./wrestler { Blow, Wrestler }
 
@@ -66,12 +67,13 @@ fn ending(bout: Bout) -> Text {
   :won(winner) = verdict else return "They went together, so nobody scores."
 
   loser = bout.wrestler(winner.other())
-  "{winner.other().title} {cause(deciding_blow(loser))} and {fate(loser.as_he_faces())}."
+  blow = deciding_blow(loser, bout.ring)
+  "{winner.other().title} {cause(blow)} and {fate(loser.as_he_faces(), bout.ring)}."
 }
 
 // A blow that went the other way can't be why he lost, even if it came later.
-fn deciding_blow(loser: Wrestler) -> Blow? {
-  went_forward = if loser.is_out() { loser.position > 0 } else { loser.lean > 0 }
+fn deciding_blow(loser: Wrestler, ring: Ring) -> Blow? {
+  went_forward = if loser.is_out(ring) { loser.position > 0 } else { loser.lean > 0 }
   if went_forward { loser.forward_blow } else { loser.backward_blow }
 }
 
@@ -87,7 +89,7 @@ fn cause(blow: Blow?) -> Str {
   }
 }
 
-fn fate(man: Wrestler) -> Str {
-  if man.is_out() { return "goes over the straw" }
+fn fate(man: Wrestler, ring: Ring) -> Str {
+  if man.is_out(ring) { return "goes over the straw" }
   if man.lean > 0 { "falls on his face" } else { "lands on his back" }
 }

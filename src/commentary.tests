@@ -157,7 +157,8 @@ test "the caption names the last blow that sent the loser the way he went" (seed
 
     some(:won(winner)) = bout.verdict() else continue
     (loser, man) = (winner.other(), bout.wrestler(winner.other()))
-    way = (if man.is_out() { man.position } else { man.lean }).sign() * stage.heading(bout, loser)
+    way = (if man.is_out(bout.ring) { man.position } else { man.lean }).sign()
+      * stage.heading(bout, loser)
     expect latest.get((loser, way)) is some(words)
       and ending(bout).starts_with("{loser.title} {words} and")
   }

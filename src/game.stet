@@ -43,7 +43,7 @@ pub type Game {
   claim if @scene is :title | :crouch { @bout == Bout {} }
   // A bout is over exactly when somebody is out or down.
   claim (@scene is :title | :crouch | :fight)
-    == (is_standing_in_ring(@bout.red) and is_standing_in_ring(@bout.blue))
+    == (is_standing_in_ring(@bout.red, @bout.ring) and is_standing_in_ring(@bout.blue, @bout.ring))
   // No bout starts once the match is won, so there's never a second champion.
   claim if @scene is :title | :crouch | :fight { max(@wins.red, @wins.blue) < wins_needed }
   claim min(@wins.red, @wins.blue) < wins_needed
@@ -194,7 +194,9 @@ pub fn Game.tick(edit self) {
 spec fn scene_due(game: Game, bout: Bout) -> Scene? {
   match game.scene {
     :crouch if game.age + 1 >= crouch_ticks => :fight
-    :fight if not (is_standing_in_ring(bout.red) and is_standing_in_ring(bout.blue)) => :finish
+    :fight
+      if not (is_standing_in_ring(bout.red, bout.ring)
+        and is_standing_in_ring(bout.blue, bout.ring)) => :finish
     :finish if game.age + 1 >= finish_ticks => :replay
     :replay if game.age + 1 >= (game.tape.size + tumble_ticks) * replay_slowness => :score
     else => none

@@ -161,7 +161,17 @@ fn has_strike(bout: Bout) -> Bool {
 
 test "the replay has the deciding blow, with its windup" (seed: u64) {
   var game = Game.new()
-  _ = game.play_at_random(seed)
+  seen = game.play_at_random(seed)
+
+  // No blow decides a bout that's lost only because the straw came past.
+  (before, end) = (seen[seen.size - 2], game.bout)
+  is_decided_by_blow = Side.all.any(side => {
+    man = end.wrestler(side)
+    man.has_fallen()
+      or (man.is_out(end.ring) and man.position.abs() > before.wrestler(side).position.abs())
+  })
+
+  if end.ring.is_closing() and not is_decided_by_blow { return }
 
   // A shove that's blocked or dodged has already become a rebound or a stumble.
   last_blow = game.tape.find_last_where(bout => {

@@ -7,6 +7,7 @@ import ./figure { Figure, Look }
 import ./game { Game, Shot }
 import ./picture { Ink, Picture }
 import ./pose { Pose }
+import ./ring { Ring }
 import ./side { Side }
 import ./wrestler { Wrestler }
 
@@ -101,11 +102,16 @@ fn figure(state: Game, shot: Shot, side: Side) -> Figure {
     .with_feet_within(-arena.ring_radius - position, arena.ring_radius - position)
 
   tumble = F64(shot.tumble) / F64(game.tumble_ticks)
-  overrun = if body.is_out() { F64(body.position.sign()) * 0.25 * tumble } else { 0.0 }
+  overrun = if body.is_out(shot.bout.ring) {
+    F64(body.position.sign()) * 0.25 * tumble
+  } else {
+    0.0
+  }
+
   shown = match state.scene {
     :title => pose.squat
     :crouch => ritual(F64(state.age) / F64(game.crouch_ticks))
-    else => fighting.toward(last_pose(body), tumble * tumble)
+    else => fighting.toward(last_pose(body, shot.bout.ring), tumble * tumble)
   }
 
   Figure { x: (position + overrun) * facing, facing, pose: shown, look: look_at(shot, side) }
@@ -119,12 +125,12 @@ fn ritual(done: F64) -> Pose {
     .toward(pose.crouch, (done - 0.5) / 0.2)
 }
 
-fn last_pose(man: Wrestler) -> Pose {
+fn last_pose(man: Wrestler, ring: Ring) -> Pose {
   if man.has_fallen() {
     return if man.lean > 0 { pose.on_his_face } else { pose.on_his_back }
   }
 
-  if man.is_out() {
+  if man.is_out(ring) {
     return if man.position > 0 { pose.on_his_face } else { pose.on_his_seat }
   }
 

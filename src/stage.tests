@@ -26,7 +26,7 @@ test "a wrestler tips the way that he leans" {
 }
 
 test "a wrestler who's still in has both feet inside the straw" {
-  shown = figure_in(Bout { red: standing(-wrestler.ring_radius) }, :red)
+  shown = figure_in(Bout { red: standing(-ring.full_radius) }, :red)
   expect shown.x + shown.pose.back_foot.x >= -arena.ring_radius - 0.001
 }
 
@@ -94,11 +94,11 @@ test "on the screen, a man's head goes toward his opponent as he leans in" {
 }
 
 test "the loser lands the way that he was going, and the winner stays up" {
-  expect last_pose(standing(0, 1000)) == pose.on_his_face
-  expect last_pose(standing(0, -1000)) == pose.on_his_back
-  expect last_pose(standing(2300)) == pose.on_his_face
-  expect last_pose(standing(-2300)) == pose.on_his_seat
-  expect last_pose(standing(0)).hand == pose.triumph.hand
+  expect last_pose(standing(0, 1000), Ring {}) == pose.on_his_face
+  expect last_pose(standing(0, -1000), Ring {}) == pose.on_his_back
+  expect last_pose(standing(2300), Ring {}) == pose.on_his_face
+  expect last_pose(standing(-2300), Ring {}) == pose.on_his_seat
+  expect last_pose(standing(0), Ring {}).hand == pose.triumph.hand
 }
 
 test "each player's belt and announcements are in his own color" {

@@ -4,8 +4,7 @@
 // Distances are in millimetres.
 import ./action { Action }
 import ./clash { Strike }
-
-pub const ring_radius = 2275
+import ./ring { Ring }
 
 // The distance between two wrestlers' centres when they stand chest to chest.
 pub const contact_gap = 900
@@ -27,7 +26,7 @@ const braced_lean = 300
 pub type Blow = made(Strike) | taken(Strike)
 
 pub data Wrestler {
-  // 0 is the middle of the ring, and the straw behind him is at -ring_radius.
+  // 0 is the middle of the ring, and the straw behind him is at minus its radius.
   position: Int = starting_position,
   lean: Int = 0,
   // The distance and the lean that blows have given him, and that he has yet to go through.
@@ -43,13 +42,15 @@ pub data Wrestler {
 
 pub fn gap(one: Wrestler, other: Wrestler) -> Int { -(one.position + other.position) }
 
-pub fn Wrestler.is_out(self) -> Bool { @position.abs() > ring_radius }
+pub fn Wrestler.is_out(self, ring: Ring) -> Bool { not ring.holds(@position) }
 
 pub fn Wrestler.has_fallen(self) -> Bool { @lean.abs() >= falling_lean }
 
-pub fn Wrestler.has_lost(self) -> Bool { @is_out() or @has_fallen() }
+pub fn Wrestler.has_lost(self, ring: Ring) -> Bool { @is_out(ring) or @has_fallen() }
 
-pub fn Wrestler.has_heels_on_straw(self) -> Bool { @position <= straw_grip - ring_radius }
+pub fn Wrestler.has_heels_on_straw(self, ring: Ring) -> Bool {
+  @position <= straw_grip - ring.radius()
+}
 
 pub fn Wrestler.jolted(self, slide: Int, sway: Int) -> Wrestler {
   Wrestler { ..self, slide: @slide + slide, sway: @sway + sway }
@@ -118,15 +119,15 @@ fn Wrestler.righting(self) -> Int {
 // Two bodies can't share the same ground, so each gives way by half of any overlap, and a man who
 // has room gives what the other can't. A wrestler who's stumbling goes past the other, and not
 // into him.
-pub fn Wrestler.kept_apart(self, other: Wrestler) -> Wrestler {
+pub fn Wrestler.kept_apart(self, other: Wrestler, ring: Ring) -> Wrestler {
   if @action.stance is :stumble or other.action.stance is :stumble { return self }
 
   needed = (contact_gap - gap(self, other)).clamp(0, 2 * top_speed)
-  share = max(needed / 2, needed - other.room_behind())
-  Wrestler { ..self, position: @position - min(share, @room_behind()) }
+  share = max(needed / 2, needed - other.room_behind(ring))
+  Wrestler { ..self, position: @position - min(share, @room_behind(ring)) }
 }
 
 // How much ground he can give and still stop inside the straw. A man who's out stays where he is.
-fn Wrestler.room_behind(self) -> Int {
-  if @is_out() { 0 } else { max(ring_radius + @position + min(@slide, 0), 0) }
+fn Wrestler.room_behind(self, ring: Ring) -> Int {
+  if @is_out(ring) { 0 } else { max(ring.radius() + @position + min(@slide, 0), 0) }
 }

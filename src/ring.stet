@@ -1,0 +1,30 @@
+// The ring, which closes in on a bout that drags. It goes by the bout's clock alone, and has one
+// radius for both ends. Distances are in millimetres.
+
+pub const full_radius = 2275
+
+// How far the straw comes in at each tick.
+const closing_speed = 5
+
+// How many ticks the straw stays where it is.
+const open_ticks = 750
+
+pub data Ring {
+  // How many ticks have been fought, from the start of the charge.
+  age: Size = 0,
+}
+
+// The ring one tick later.
+pub fn Ring.advanced(self) -> Ring { Ring { ..self, age: @age + 1 } }
+
+// How many more ticks will leave the straw where it is. This is negative once it has moved.
+pub fn Ring.open_ticks_left(self) -> Int { open_ticks - @age }
+
+pub fn Ring.is_closing(self) -> Bool { @open_ticks_left() < 0 }
+
+pub fn Ring.radius(self) -> Int {
+  if @is_closing() { max(full_radius + @open_ticks_left() * closing_speed, 0) } else { full_radius }
+}
+
+// Exactly on the straw is in, but a ring that has closed to nothing holds nobody.
+pub fn Ring.holds(self, position: Int) -> Bool { @radius() > 0 and position.abs() <= @radius() }
