@@ -249,7 +249,7 @@ fn Bout.kept_apart(self) -> Bout {
     if @verdict() is none
         and @red.action.stance is not :stumble
         and @blue.action.stance is not :stumble
-        and min(@wrestler(side).position, stopping_point(@wrestler(side))) >= 200 - @ring.radius() {
+        and min(@wrestler(side).position, stopping_point(@wrestler(side))) >= 200 - @ring.room() {
       gap(result.red, result.blue) >= min(gap(@red, @blue) + 200, wrestler.contact_gap - 1)
     }
   }

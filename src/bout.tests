@@ -477,3 +477,27 @@ test "whichever keys the two hold, there's a verdict within 24.1 seconds" {
 
   expect bout.verdict() is not none
 }
+
+// This player and the other stand at these positions, with the straw closing at this radius.
+fn closing_on(side: Side, position: Int, other_position: Int, radius: Int) -> Bout {
+  (red, blue) = if side is :red { (position, other_position) } else { (other_position, position) }
+  Bout { red: standing(red), blue: standing(blue), ring: Ring { age: 1205 - radius / 5 } }
+}
+
+test "a man who's near the oncoming straw gives no ground, and the other gives it all" {
+  side = each(Side.all)
+  parted = closing_on(side, -1400, 600, radius: 1500).stepped()
+  expect parted.wrestler(side).position == -1400 and parted.wrestler(side.other()).position == 500
+  expect parted.after(19).verdict() is none and parted.after(20).verdict() == :won(side.other())
+}
+
+test "the 250 mm inside the straw stops being room at the straw's first step" {
+  (age, position) = each((749, -2050), (750, -2020))
+  parted = Bout { red: standing(-2000), blue: standing(1200), ring: Ring { age } }.stepped()
+  expect parted.red.position == position and gap(parted.red, parted.blue) == 900
+}
+
+test "two men who have no room stay overlapped" {
+  bout = closing_on(:red, -200, -200, radius: each(455, 230)).after(5)
+  expect bout.verdict() is none and bout.red == standing(-200) and bout.blue == bout.red
+}

@@ -9,6 +9,9 @@ const closing_speed = 5
 // How many ticks the straw stays where it is.
 const open_ticks = 750
 
+// Once the straw is moving, no man is made to give ground within this distance of it.
+const closing_margin = 250
+
 pub data Ring {
   // How many ticks have been fought, from the start of the charge.
   age: Size = 0,
@@ -28,3 +31,8 @@ pub fn Ring.radius(self) -> Int {
 
 // Exactly on the straw is in, but a ring that has closed to nothing holds nobody.
 pub fn Ring.holds(self, position: Int) -> Bool { @radius() > 0 and position.abs() <= @radius() }
+
+// How far from the centre there's room to part two bodies. It's negative in the smallest rings.
+pub fn Ring.room(self) -> Int {
+  if @is_closing() { @radius() - closing_margin } else { @radius() }
+}

@@ -127,7 +127,7 @@ pub fn Wrestler.kept_apart(self, other: Wrestler, ring: Ring) -> Wrestler {
   Wrestler { ..self, position: @position - min(share, @room_behind(ring)) }
 }
 
-// How much ground he can give and still stop inside the straw. A man who's out stays where he is.
+// How much ground he can give and still stop where there's room. A man who's out stays where he is.
 fn Wrestler.room_behind(self, ring: Ring) -> Int {
-  if @is_out(ring) { 0 } else { max(ring.radius() + @position + min(@slide, 0), 0) }
+  if @is_out(ring) { 0 } else { max(ring.room() + @position + min(@slide, 0), 0) }
 }
