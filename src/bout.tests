@@ -1,5 +1,7 @@
 import random
 
+const refought = Bout { ring: Ring { is_refought: true } }
+
 // A wrestler who's free to move.
 fn standing(position: Int, lean: Int = 0) -> Wrestler {
   Wrestler { position, lean, action: Action.new() }
@@ -237,6 +239,7 @@ table Counter | held: Move | answer: Move | quickest: Int | slowest: Int {
 }
 
 test "each held key loses to a player whose timing varies from tap to tap" (seed: u64) {
+  start = each(Bout {}, refought)
   var rng = random.new(seed)
   for counter in Counter.all {
     holder = Side.all[rng.below(2)]
@@ -246,6 +249,7 @@ test "each held key loses to a player whose timing varies from tap to tap" (seed
       counter.held,
       counter.answer,
       () => counter.quickest + rng.below(spread),
+      start: start,
     )
     expect verdict == :won(holder.other())
   }
@@ -281,9 +285,10 @@ test "a held shove loses to a brace or a sidestep that comes 200 to 340 ms into 
   holder = each(Side.all)
   answer = each(Move.brace, Move.sidestep)
   per_second = each(25, 6)
+  start = each(Bout {}, refought)
   var rng = random.new(1), wins = 0
   for _ in 0..100 {
-    verdict = fight_held_key(holder, :shove, answer, () => 10 + rng.below(8), per_second)
+    verdict = fight_held_key(holder, :shove, answer, () => 10 + rng.below(8), per_second, start)
     if verdict == :won(holder.other()) { wins += 1 }
   }
 
@@ -314,11 +319,12 @@ test "whichever key is held or mashed, some one answer at an ordinary pace keeps
   per_second: TapsPerSecond,
   seed: u64,
 ) {
+  start = each(Bout {}, refought)
   var rng = random.new(seed)
   for held in Move.all {
     answers = Move.all.filter(answer => {
       verdicts = List.filled_by(5, _ => {
-        fight_held_key(holder, held, answer, () => 10 + rng.below(8), per_second)
+        fight_held_key(holder, held, answer, () => 10 + rng.below(8), per_second, start)
       })
 
       verdicts.all(verdict => verdict == :won(holder.other()))
@@ -345,7 +351,7 @@ test "a man stumbles further for each shove that he has strung together" {
 
 test "a held sidestep loses to a shove at every second windup, even from the straw" (seed: u64) {
   var rng = random.new(seed), windups = 0
-  start = squared_up(rng.below(1376))
+  start = Bout { ..squared_up(rng.below(1376)), ring: each(Ring {}, refought.ring) }
   verdict = fight_held_key(:red, :sidestep, :shove, () => {
     windups += 1
     if windups % 2 == 1 { 10 + rng.below(8) } else { none }
@@ -401,7 +407,7 @@ test "making room doesn't use up the ground that a man needs to stop in" {
 // The checksums were recorded from the game as it was before the ring could close.
 test "until the straw moves, bouts of random taps go as they always have" {
   (start, ticks, expected) =
-    each((Bout {}, 750, -5881963861327381470), (Bout {}, 250, -1722758951455526197))
+    each((Bout {}, 750, -5881963861327381470), (refought, 250, -1722758951455526197))
   var rng = random.new(1), checksum = 0
   for round in 0..300 {
     var bout = start
@@ -468,10 +474,11 @@ test "two men whom the straw passes at one tick make a dead heat, though one is 
   expect bout.tapped(:red, :brace).tapped(:blue, :brace).stepped().verdict() == :dead_heat
 }
 
-test "whichever keys the two hold, there's a verdict within 24.1 seconds" {
+test "whichever keys the two hold, there's a verdict within 24.1 seconds, or 14.1" {
+  (start, ticks) = each((Bout {}, 1205), (refought, 705))
   (red_move, blue_move) = (each(Move.all), each(Move.all))
-  var bout = Bout {}
-  for _ in 0..1205 {
+  var bout = start
+  for _ in 0..ticks {
     bout = bout.tapped(:red, red_move).tapped(:blue, blue_move).after(1)
   }
 

@@ -1,6 +1,7 @@
 // A match: its scenes, its score, and the replay of each bout.
 import ./action { Move }
 import ./bout { Bout, is_standing_in_ring }
+import ./ring { Ring }
 import ./side { Side }
 
 part fairness
@@ -39,8 +40,8 @@ pub type Game {
   // The bout at each of its latest ticks, oldest first.
   tape: List<Bout> = [],
 }
-  // Every bout starts from the same even crouch.
-  claim if @scene is :title | :crouch { @bout == Bout {} }
+  // Every bout starts from the same even crouch, with the whole ring.
+  claim if @scene is :title | :crouch { @bout == Bout { ring: Ring { ..@bout.ring, age: 0 } } }
   // A bout is over exactly when somebody is out or down.
   claim (@scene is :title | :crouch | :fight)
     == (is_standing_in_ring(@bout.red, @bout.ring) and is_standing_in_ring(@bout.blue, @bout.ring))
@@ -140,7 +141,11 @@ pub fn Game.proceed(edit self) {
 }
 
 fn Game.start_bout(edit self) {
-  self = Game { scene: :crouch, wins: if @champion() is none { @wins } else { Wins {} } }
+  self = Game {
+    scene: :crouch,
+    wins: if @champion() is none { @wins } else { Wins {} },
+    bout: Bout { ring: Ring { is_refought: @bout.verdict() == :dead_heat } },
+  }
 }
 
 fn Game.enter(edit self, scene: Scene) {

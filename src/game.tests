@@ -56,7 +56,8 @@ test "a dead heat is fought again" {
 
   expect game.bout.verdict() == :dead_heat
   game.proceed()
-  expect game.scene is :crouch and game.bout == Bout {} and game.wins == Wins {}
+  expect game.scene is :crouch and game.wins == Wins {}
+  expect game.bout == Bout { ring: Ring { is_refought: true } }
 }
 
 test "three wins take the match, and the next starts from nothing" {
@@ -181,4 +182,32 @@ test "the replay has the deciding blow, with its windup" (seed: u64) {
   })
 
   expect last_blow is some(at) and at >= Move.shove.windup
+}
+
+// Plays a bout with no tap but this player's shove at 2 s, if any. Returns how long it lasted.
+fn Game.play_quietly(edit self, shover: Side? = none) -> Duration {
+  @proceed_to(:fight)
+  expect @bout.ring.radius() == 2275
+
+  var time = 0s
+  while @scene is :fight {
+    if time == 2s and shover is some(side) { @tap(side, :shove) }
+    @tick()
+    time += 20ms
+  }
+
+  time
+}
+
+test "the ring closes ten seconds sooner after each dead heat, and not after a win" {
+  side = each(Side.all)
+  var game = Game.new()
+  expect game.play_quietly() == 22.32s and game.bout.verdict() == :dead_heat
+  expect game.play_quietly() == 12.32s and game.bout.verdict() == :dead_heat
+  expect game.play_quietly(side) == 10.58s and game.bout.verdict() == :won(side)
+
+  // The last of these is the first bout of a new match.
+  for wins in [2, 3, 1] {
+    expect game.play_quietly(side) == 20.58s and game.wins.of(side) == wins
+  }
 }

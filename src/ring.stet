@@ -8,6 +8,7 @@ const closing_speed = 5
 
 // How many ticks the straw stays where it is.
 const open_ticks = 750
+const refought_open_ticks = 250
 
 // Once the straw is moving, no man is made to give ground within this distance of it.
 const closing_margin = 250
@@ -15,13 +16,17 @@ const closing_margin = 250
 pub data Ring {
   // How many ticks have been fought, from the start of the charge.
   age: Size = 0,
+  // Whether the bout before this one was a dead heat.
+  is_refought: Bool = false,
 }
 
 // The ring one tick later.
 pub fn Ring.advanced(self) -> Ring { Ring { ..self, age: @age + 1 } }
 
 // How many more ticks will leave the straw where it is. This is negative once it has moved.
-pub fn Ring.open_ticks_left(self) -> Int { open_ticks - @age }
+pub fn Ring.open_ticks_left(self) -> Int {
+  (if @is_refought { refought_open_ticks } else { open_ticks }) - @age
+}
 
 pub fn Ring.is_closing(self) -> Bool { @open_ticks_left() < 0 }
 
