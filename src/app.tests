@@ -1,4 +1,6 @@
 // These tests run the game with no terminal.
+import ./picture { Ink }
+import ./side { Side }
 
 type Screen { app: App = App.new(), elapsed: Duration = 0s }
 
@@ -214,4 +216,59 @@ test "Space ends a pause over the champion at once, and the pause doesn't count 
   screen.press(" ")
   expect not screen.app.game.is_paused and screen.shows("RED  ● ● ●")
   expect screen.hold_space_through(:score) == 1s
+}
+
+// A first bout at this time, with no tap but this player's shove at 2 s.
+fn after_one_shove(side: Side, time: Duration) -> Screen {
+  var screen = Screen.new()
+  screen.press(" ")
+  screen.wait(1600ms + 2s)
+  screen.app.press(:char(keys.letter(side, :shove)))
+  for _ in 0..(time - 2s).ms() / 20 { screen.next_tick() }
+  screen
+}
+
+// Whether the straw is drawn this far from the centre, to within a column. On this screen a column
+// is 25 mm, and the bales reach 120 mm beyond the line.
+fn Screen.shows_straw_at(self, radius: Int) -> Bool {
+  var columns = List<Int>()
+  for row in @app.frame((240, 62), :ansi256).runs() {
+    var column = 0
+    for run in row {
+      end = column + run.text.char_count()
+      if run.style.background == Ink.straw.color(:ansi256) { columns.extend([column, end]) }
+      column = end
+    }
+  }
+
+  (some(left), some(right)) = (columns.min(), columns.max()) else return false
+  ((right - left) * 25 / 2 - 120 - radius).abs() <= 25
+}
+
+test "the straw is drawn where it is" {
+  (time, radius) = each((15s, 2275), (17s, 1775), (20s, 1025))
+  expect after_one_shove(each(Side.all), time).shows_straw_at(radius)
+}
+
+test "the straw stays put through the fall, and comes in again in the replay" {
+  var screen = after_one_shove(each(Side.all), 20.58s)
+  for _ in 0..4 {
+    expect screen.app.game.scene is :finish and screen.shows_straw_at(880)
+    screen.wait(400ms)
+  }
+
+  for radius in [1250, 1125, 1000, 880] {
+    expect screen.app.game.scene is :replay and screen.shows_straw_at(radius)
+    screen.wait(1500ms)
+  }
+}
+
+test "a pause stops the straw" {
+  side = each(Side.all)
+  var screen = after_one_shove(side, 17s)
+  screen.app.press(:escape)
+  screen.wait(1m)
+  expect screen.app.game.bout.ring.radius() == 1775 and screen.shows_straw_at(1775)
+  screen.press(" ")
+  expect screen.hold_space_through(:fight) == 3.58s and screen.app.game.wins.of(side) == 1
 }

@@ -20,6 +20,8 @@ pub table Ink  | numbered: u8 | basic: Color  | is_lit: Bool {
   clay         | 137          | :yellow       | false
   clay_wall    | 94           | :black        | false
   sand         | 180          | :yellow       | false
+  lost_ground  | 235          | :black        | false
+  lost_speck   | 94           | :yellow       | true
   straw        | 229          | :green        | true
   straw_tie    | 100          | :green        | true
   chalk        | 231          | :white        | false
@@ -111,8 +113,9 @@ pub fn Picture.oval(edit self, centre: Point, radii: Point, ink: Ink) {
   @paint(centre, radii, point => if is_in_oval(point - centre, radii) { ink } else { none })
 }
 
+// An oval that has shrunk to no width has nothing in it.
 pub fn is_in_oval(point: Point, radii: Point) -> Bool {
-  vec2(point.x / radii.x, point.y / radii.y).length_squared() <= 1.0
+  radii.x > 0.0 and vec2(point.x / radii.x, point.y / radii.y).length_squared() <= 1.0
 }
 
 // Writes large capitals across the bottom, on a dark plate. They're left out if they don't fit.

@@ -1,7 +1,7 @@
 // The ring, which closes in on a bout that drags. It goes by the bout's clock alone, and has one
 // radius for both ends. Distances are in millimetres.
 
-pub const full_radius = 2275
+const full_radius = 2275
 
 // How far the straw comes in at each tick.
 const closing_speed = 5

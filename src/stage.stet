@@ -32,6 +32,10 @@ pub fn draw(edit picture: Picture, state: Game) {
   // The view follows a loser who goes over the edge, or he'd land out of sight.
   picture.pan(middle * 0.55 * F64(shot.tumble) / F64(game.tumble_ticks))
   arena.draw(edit picture, cheer: if state.scene is :finish { state.age } else { 0 })
+  for shown in figures { shown.draw_shadow(edit picture) }
+
+  // A man's shadow mustn't hide the straw, or make lost ground look like the ring.
+  arena.draw_edge(edit picture, shot.bout.ring)
   draw_wrestlers(edit picture, figures)
   if shot.tumble == 0 and (has_just_hit(shot.bout.red) or has_just_hit(shot.bout.blue)) {
     draw_impact(edit picture, middle)
@@ -48,8 +52,6 @@ table letters(winner: Side?) -> Ink {
 
 // The figures come farthest first.
 fn draw_wrestlers(edit picture: Picture, figures: [Figure]) {
-  for shown in figures { shown.draw_shadow(edit picture) }
-
   // Face to face, each man's arm is over the other's body. Otherwise the nearer man covers all.
   are_level = figures[0].pose.aside - figures[1].pose.aside < 0.3
   for shown in figures {
@@ -97,9 +99,10 @@ fn figure(state: Game, shot: Shot, side: Side) -> Figure {
   position = F64(body.position) / 1000.0 - setback
 
   // A wrestler who's in is never drawn with a foot out.
+  radius = arena.radius_of(shot.bout.ring)
   fighting = pose.in_action(body)
     .leaning(F64(body.lean) / F64(wrestler.falling_lean))
-    .with_feet_within(-arena.ring_radius - position, arena.ring_radius - position)
+    .with_feet_within(-radius - position, radius - position)
 
   tumble = F64(shot.tumble) / F64(game.tumble_ticks)
   overrun = if body.is_out(shot.bout.ring) {

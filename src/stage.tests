@@ -26,8 +26,11 @@ test "a wrestler tips the way that he leans" {
 }
 
 test "a wrestler who's still in has both feet inside the straw" {
-  shown = figure_in(Bout { red: standing(-ring.full_radius) }, :red)
-  expect shown.x + shown.pose.back_foot.x >= -arena.ring_radius - 0.001
+  (age, radius) = each((0, 2275), (1000, 1025), (1204, 5))
+  shown = figure_in(Bout { red: standing(-radius), ring: Ring { age } }, :red)
+  for foot in [shown.pose.back_foot, shown.pose.front_foot] {
+    expect (shown.x + foot.x).abs() <= F64(radius + 1) / 1000.0
+  }
 }
 
 test "a stumbler keeps running the same way as he passes his opponent" {
