@@ -272,3 +272,27 @@ test "a pause stops the straw" {
   screen.press(" ")
   expect screen.hold_space_through(:fight) == 3.58s and screen.app.game.wins.of(side) == 1
 }
+
+fn Screen.line_under_ring(self) -> Text {
+  text = @app.frame((80, 24), :no_color).text()
+  text.lines()[21].trim()
+}
+
+test "the line under the ring warns of the closing, and sooner when the bout is fought again" {
+  var screen = Screen.new()
+  for quiet_time in [11.5s, 1.5s] {
+    screen.press(" ")
+    screen.wait(1600ms + quiet_time)
+    expect screen.line_under_ring() == ""
+    for words in ["closes in 3", "closes in 2", "closes in 1", "is closing!"] {
+      screen.wait(1s)
+      expect screen.line_under_ring() == "The ring {words}"
+    }
+
+    screen.wait(6800ms)
+    expect screen.line_under_ring() == "The ring is closing!"
+    screen.next_tick()
+    expect screen.line_under_ring() == "They went together, so nobody scores."
+    screen.wait(10s)
+  }
+}

@@ -8,6 +8,8 @@ import ./wrestler { Blow, Wrestler }
 
 const advice = "Brace or sidestep a shove. Pull a man who leans in. Shove one who pulls."
 
+const countdown_seconds = 3
+
 // The large letters in front of the ring, and whose win they announce, if anyone's.
 pub fn headline(state: Game) -> (Text, Side?)? {
   if state.is_paused { return ("PAUSED", none) }
@@ -28,9 +30,16 @@ pub fn headline(state: Game) -> (Text, Side?)? {
 pub fn caption(state: Game) -> Text {
   match state.scene {
     :title | :crouch => advice
-    :fight => ""
+    :fight => warning(state.bout.ring)
     :finish | :replay | :score => ending(state.bout)
   }
+}
+
+fn warning(ring: Ring) -> Text {
+  if ring.is_closing() { return "The ring is closing!" }
+
+  seconds = (action.tick * ring.open_ticks_left()).seconds() + 1
+  if seconds <= countdown_seconds { "The ring closes in {seconds}" } else { "" }
 }
 
 // What Space would do, or what else is going on.
@@ -67,6 +76,10 @@ fn ending(bout: Bout) -> Text {
   :won(winner) = verdict else return "They went together, so nobody scores."
 
   loser = bout.wrestler(winner.other())
+  if bout.ring.is_closing() and loser.is_out(bout.ring) and not loser.has_moved_outward {
+    return "{winner.other().title} is caught by the closing ring."
+  }
+
   blow = deciding_blow(loser, bout.ring)
   "{winner.other().title} {cause(blow)} and {fate(loser.as_he_faces(), bout.ring)}."
 }

@@ -135,11 +135,14 @@ fn blows_on(before: Bout, now: Bout, side: Side) -> List<(Text, Int)> {
   blows
 }
 
-test "the caption names the last blow that sent the loser the way he went" (seed: u64) {
+test "the caption names the last blow that sent the loser the way he went, or the ring" (
+  seed: u64,
+) {
+  start = Bout { ring: Ring { is_refought: each(false, true) } }
   var rng = random.new(seed)
   for _ in 0..50 {
     // Each man's latest blow toward each end of the screen, where 1 is the right.
-    var bout = Bout {}, latest = Map<(Side, Int), Text>()
+    var bout = start, before = start, latest = Map<(Side, Int), Text>()
     while bout.verdict() is none {
       for side in Side.all {
         if rng.below(15) == 0 { bout = bout.tapped(side, action.Move.all[rng.below(4)]) }
@@ -152,11 +155,17 @@ test "the caption names the last blow that sent the loser the way he went" (seed
         }
       }
 
+      before = bout
       bout = next
     }
 
     some(:won(winner)) = bout.verdict() else continue
     (loser, man) = (winner.other(), bout.wrestler(winner.other()))
+    if man.is_out(bout.ring) and man.position.abs() <= before.wrestler(loser).position.abs() {
+      expect ending(bout) == "{loser.title} is caught by the closing ring."
+      continue
+    }
+
     way = (if man.is_out(bout.ring) { man.position } else { man.lean }).sign()
       * stage.heading(bout, loser)
     expect latest.get((loser, way)) is some(words)
@@ -178,4 +187,34 @@ test "the top line offers Space exactly while it does something" (seed: u64) {
     state.tap(:red, :shove)
     state.tick()
   }
+}
+
+// How a first bout ends, with these taps at these times and no others.
+fn ending_after(taps: [(Duration, Side, action.Move)]) -> Text {
+  var bout = Bout {}
+  while bout.verdict() is none {
+    for (time, side, move) in taps {
+      if time == action.tick * bout.ring.age { bout = bout.tapped(side, move) }
+    }
+
+    bout = bout.stepped()
+  }
+
+  ending(bout)
+}
+
+test "the ring catches a man who stands still, and not one who's still sliding from a shove" {
+  (loser, winner) = each((Side.red, Side.blue), (:blue, :red))
+  caught = "{loser.title} is caught by the closing ring."
+  expect ending_after([(2s, winner, :shove)]) == caught
+  expect ending_after([(2s, loser, :shove), (2.1s, winner, :sidestep)]) == caught
+  expect ending_after([(21s, winner, :shove)])
+    == "{loser.title} takes a shove and goes over the straw."
+  expect ending_after([]) == "They went together, so nobody scores."
+}
+
+test "each number of the countdown is up for a second, and the last ends as the straw moves" {
+  countdown = [3, 2, 1].flat_map(number => List.filled(50, "The ring closes in {number}"))
+  expect List.filled_by(752, age => warning(Ring { age }))
+    == List<Text>.filled(601, "") + countdown + ["The ring is closing!"]
 }

@@ -38,6 +38,8 @@ pub data Wrestler {
   // The latest blow that sent him each way. These are only for the commentary and the picture.
   forward_blow: Blow? = none,
   backward_blow: Blow? = none,
+  // Whether his latest tick of sliding and footwork took him further from the centre.
+  has_moved_outward: Bool = false,
 }
 
 pub fn gap(one: Wrestler, other: Wrestler) -> Int { -(one.position + other.position) }
@@ -84,9 +86,11 @@ pub fn Wrestler.moved(self, distance: Int) -> Wrestler {
 
   slid = one_tick_of(@slide).clamp(-top_speed, top_speed)
   swayed = one_tick_of(@sway)
+  position = @position + slid + @footwork(distance)
   Wrestler {
     ..self,
-    position: @position + slid + @footwork(distance),
+    position,
+    has_moved_outward: position.abs() > @position.abs(),
     slide: @slide - slid,
     lean: @lean + swayed + @righting(),
     sway: @sway - swayed,
