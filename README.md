@@ -18,7 +18,7 @@ Space starts a bout or skips a replay. So that a result gets seen, it does nothi
 
 Only taps are needed: the wrestlers charge and close in by themselves. Watch the arm, which turns yellow before a shove and green before a pull. A tap at any point in a move goes next. Stand still to get your balance back.
 
-A shove leaves you **winded** for 1.2 seconds, and the screen says so under your name. A shove that you start while you're winded has a windup of 500 ms in place of 320 ms, and winds you again. The mark counts the shoves that you string together like that, and the more there are, the further a sidestep sends you.
+A shove leaves you **winded** for 1.2 seconds, and the screen says so by your balance meter, as WINDED ×1, or W×1 where it's narrow. A shove that you start while you're winded has a windup of 500 ms in place of 320 ms, and winds you again. The mark counts the shoves that you string together like that, and the more there are, the further a sidestep sends you.
 
 So holding a key loses to a friend who taps once for each windup, 200 to 340 ms after it starts:
 

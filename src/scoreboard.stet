@@ -15,6 +15,9 @@ pub const rows_below = 3
 // Below this width the two players' words wouldn't fit side by side, so they're shortened.
 const roomy_columns = 80
 
+// Below this width two whole winded marks wouldn't fit between the meters.
+const winded_columns = 55
+
 // The balance meter has this many cells on each side of upright.
 const meter_reach = 5
 
@@ -33,11 +36,11 @@ pub fn draw(edit frame: Frame, state: Game) {
     put_at_end(edit frame, 0, side, score(side, state.wins.of(side)))
     put_at_end(edit frame, frame.rows - 1, side, key_list(side, action, is_roomy))
     if state.scene is :fight | :replay {
-      words = if is_roomy { status(action) } else { List<Run>() }
+      // The winded mark goes beside the meter, or right above it if his status is beside it.
+      marks = winded(action, frame.columns)
+      words = if is_roomy { status(action) } else { marks }
       put_at_end(edit frame, frame.rows - 2, side, [balance_meter(shown, side)] + words)
-
-      // This goes over the picture's corner, where there's room for it on a narrow screen too.
-      if action.breath.is_winded() { put_at_end(edit frame, rows_above, side, [winded(action)]) }
+      if is_roomy { put_at_end(edit frame, frame.rows - 3, side, marks) }
     }
   }
 }
@@ -88,12 +91,13 @@ fn status(action: Action) -> List<Run> {
   runs
 }
 
-// Says that his next shove is a slow one, and how many he has strung together.
-fn winded(action: Action) -> Run {
-  Run {
-    text: " WINDED ×{action.breath.shoves} ",
-    style: Style { color: :yellow, bold: true, reverse: true },
-  }
+// If his next shove is a slow one, this says so, and how many he has strung together.
+fn winded(action: Action, columns: Int) -> List<Run> {
+  if not action.breath.is_winded() { return [] }
+
+  count = "×{action.breath.shoves}"
+  text = if columns >= winded_columns { " WINDED {count} " } else { "W{count}" }
+  [Run { text, style: Style { color: :yellow, bold: true, reverse: true } }]
 }
 
 // A bead on a bar, which moves the way that he leans on the screen. At either end he falls.

@@ -48,8 +48,8 @@ test "each player's meter and lit key are at his own end" {
   expect row.starts_with(meters[0]) and row.ends_with(meters[1])
 }
 
-fn drawn(state: Game) -> Frame {
-  var frame = Frame.new((80, 24))
+fn drawn(state: Game, columns: Int = 80) -> Frame {
+  var frame = Frame.new((columns, 24))
   draw(edit frame, state)
   frame
 }
@@ -73,17 +73,38 @@ test "a man is marked as winded exactly while a shove of his would be slow, or i
   expect (state.age - started, marked_ticks) == if was_marked { (25, 25) } else { (16, 0) }
 }
 
-test "the mark is under the winded man's name and counts his shoves, on a narrow screen too" {
-  shover = each(Side.all)
-  var state = Game.new(), frame = Frame.new(each((80, 24), (44, 12)))
+// These players hold their keys to shove, until they've strung this many together.
+fn after_shoves(shovers: [Side], count: Int) -> Game {
+  var state = Game.new()
   state.proceed()
-  while state.bout.wrestler(shover).action.breath.shoves < 2 {
-    state.tap(shover, :shove)
+  while state.bout.wrestler(shovers[0]).action.breath.shoves < count {
+    expect state.bout.verdict() is none
+    for side in shovers { state.tap(side, :shove) }
     state.tick()
   }
 
-  draw(edit frame, state)
-  text = frame.text()
-  indent = if shover is :red { 2 } else { frame.columns - 11 }
-  expect text.lines()[1].trim_end() == " ".repeat(indent) + "WINDED ×2"
+  state
+}
+
+test "the mark is right above the winded man's meter, and counts his shoves" {
+  (shover, indent) = each((Side.red, 2), (:blue, 69))
+  text = drawn(after_shoves([shover], 2)).text()
+  expect text.lines()[21].trim_end() == " ".repeat(indent) + "WINDED ×2"
+  expect text.count("WINDED") == 1
+}
+
+test "on a narrow screen, the mark is beside his meter" {
+  shover = each(Side.all)
+  (columns, mark) = each((79, " WINDED ×2 "), (55, " WINDED ×2 "), (44, "W×2"), (40, "W×2"))
+  text = drawn(after_shoves([shover], 2), columns).text()
+  expect text.contains(if shover is :red { "┤ {mark}" } else { "{mark} ├" })
+  expect text.count("×") == 1
+}
+
+test "two long marks don't touch each other, or cover the warning" {
+  state = after_shoves(Side.all, 14)
+  for columns in 40..=90 {
+    text = drawn(state, columns).text()
+    expect text.replace("\n", " ").count("×14 ") == 2 and text.contains("The ring closes in 2")
+  }
 }
