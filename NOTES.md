@@ -33,7 +33,8 @@ None.
 - Each number of the countdown is up for a whole second, and the last ends with the straw's first step. So in a first bout the 3 appears at 12.02 seconds.
 - A man who's out in a closing ring was "caught" by it, unless that tick took him further from the centre. For any other loss, the caption blames the last blow that sent the loser the way he went, whether he made it or took it.
 - The replay is the last second and a half and the fall, at a third of the speed. The game then waits for Space.
-- A Space that's ignored isn't kept for later, and doesn't lengthen the wait. The top line offers Space only while it works.
+- A Space that's ignored isn't kept for later, and doesn't lengthen the wait. The prompt offers Space only while it works.
+- From 40 columns up, no line of text is cut off. The advice and the captions get shorter, and a prompt that doesn't fit between the scores goes under them.
 - Either player may pause at any time.
 - Keys work in either case, and with Ctrl or Alt held. Ctrl-L also redraws the screen. Q quits only on the title screen or in a pause, since it's next to Red's keys.
 - If the terminal stalls, the game loses that time, apart from a tenth of a second. After Ctrl-Z it comes back paused, even if Space or Esc was read along with it.

@@ -7,6 +7,7 @@ import ./side { Side }
 import ./wrestler { Blow, Wrestler }
 
 const advice = "Brace or sidestep a shove. Pull a man who leans in. Shove one who pulls."
+const short_advice = "Shove beats pull beats brace beats shove"
 
 const countdown_seconds = 3
 
@@ -26,12 +27,15 @@ pub fn headline(state: Game) -> (Text, Side?)? {
   }
 }
 
-// The line under the ring.
-pub fn caption(state: Game) -> Text {
+// The line under the ring. If it wouldn't fit in `columns`, it has a wording that fits in 40.
+pub fn caption(state: Game, columns: Int) -> Text {
   match state.scene {
-    :title | :crouch => advice
+    :title | :crouch => if advice.size <= columns { advice } else { short_advice }
     :fight => warning(state.bout.ring)
-    :finish | :replay | :score => ending(state.bout)
+    :finish | :replay | :score => {
+      full = ending(state.bout)
+      if full.size <= columns { full } else { ending(state.bout, is_short: true) }
+    }
   }
 }
 
@@ -71,7 +75,7 @@ pub table doing(stance: Stance) -> Str {
   :recovery(_)       => "recovering"
 }
 
-fn ending(bout: Bout) -> Text {
+fn ending(bout: Bout, is_short: Bool = false) -> Text {
   verdict = bout.verdict() else panic("a bout with no verdict has no ending")
   :won(winner) = verdict else return "They went together, so nobody scores."
 
@@ -81,7 +85,7 @@ fn ending(bout: Bout) -> Text {
   }
 
   blow = deciding_blow(loser, bout.ring)
-  "{winner.other().title} {cause(blow)} and {fate(loser.as_he_faces(), bout.ring)}."
+  "{winner.other().title} {cause(blow)} and {fate(loser.as_he_faces(), bout.ring, is_short)}."
 }
 
 // A blow that went the other way can't be why he lost, even if it came later.
@@ -102,7 +106,11 @@ fn cause(blow: Blow?) -> Str {
   }
 }
 
-fn fate(man: Wrestler, ring: Ring) -> Str {
+fn fate(man: Wrestler, ring: Ring, is_short: Bool) -> Str {
+  if is_short {
+    return if man.is_out(ring) { "is out" } else { "falls" }
+  }
+
   if man.is_out(ring) { return "goes over the straw" }
   if man.lean > 0 { "falls on his face" } else { "lands on his back" }
 }

@@ -84,7 +84,7 @@ test "a dead heat is announced as one, and as to be fought again" {
   }
 
   expect headline(state) is some(("DEAD HEAT", none))
-  expect caption(state) == "They went together, so nobody scores."
+  expect caption(state, 80) == "They went together, so nobody scores."
   expect prompt(state) == "Space: fight it again"
 }
 
@@ -217,4 +217,11 @@ test "each number of the countdown is up for a second, and the last ends as the 
   countdown = [3, 2, 1].flat_map(number => List.filled(50, "The ring closes in {number}"))
   expect List.filled_by(752, age => warning(Ring { age }))
     == List<Text>.filled(601, "") + countdown + ["The ring is closing!"]
+}
+
+test "every way to lose has a caption that fits in 40 columns" (blow: Blow?) {
+  (position, lean) = each((2300, 0), (-2300, 0), (0, 1000), (0, -1000))
+  bout = Bout { blue: Wrestler { position, lean, forward_blow: blow, backward_blow: blow } }
+  short = ending(bout, is_short: true)
+  expect short.size <= 40 and short.ends_with(if lean == 0 { "and is out." } else { "and falls." })
 }

@@ -18,6 +18,12 @@ const roomy_columns = 80
 // Below this width two whole winded marks wouldn't fit between the meters.
 const winded_columns = 55
 
+// Below this width the lists of keys give up their margins, to leave a gap between them.
+const cramped_columns = 42
+
+// How far the longer score reaches from its edge, with a space after it.
+const score_columns = 14
+
 // The balance meter has this many cells on each side of upright.
 const meter_reach = 5
 
@@ -29,12 +35,17 @@ table color(side: Side) -> tui.Color {
 pub fn draw(edit frame: Frame, state: Game) {
   shown = state.shot().bout
   is_roomy = frame.columns >= roomy_columns
-  put_centred(edit frame, 0, commentary.prompt(state), Style { bold: state.scene is not :fight })
-  put_centred(edit frame, frame.rows - 3, commentary.caption(state), Style { bold: true })
+  key_margin = if frame.columns < cramped_columns { 0 } else { 1 }
+
+  // A prompt that the scores would cut off goes under them, over the top of the picture.
+  (prompt, caption) = (commentary.prompt(state), commentary.caption(state, frame.columns))
+  prompt_row = if prompt.size + 2 * score_columns <= frame.columns { 0 } else { rows_above }
+  put_centred(edit frame, prompt_row, prompt, Style { bold: state.scene is not :fight })
+  put_centred(edit frame, frame.rows - 3, caption, Style { bold: true })
   for side in Side.all {
     action = shown.wrestler(side).action
     put_at_end(edit frame, 0, side, score(side, state.wins.of(side)))
-    put_at_end(edit frame, frame.rows - 1, side, key_list(side, action, is_roomy))
+    put_at_end(edit frame, frame.rows - 1, side, key_list(side, action, is_roomy), key_margin)
     if state.scene is :fight | :replay {
       // The winded mark goes beside the meter, or right above it if his status is beside it.
       marks = winded(action, frame.columns)
@@ -50,8 +61,8 @@ fn put_centred(edit frame: Frame, row: Int, text: Str, style: Style) {
 }
 
 // Lays the runs out inward from the player's edge of the screen.
-fn put_at_end(edit frame: Frame, row: Int, side: Side, runs: [Run]) {
-  var used = 1
+fn put_at_end(edit frame: Frame, row: Int, side: Side, runs: [Run], margin: Int = 1) {
+  var used = margin
   for run in runs {
     width = run.text.char_count()
     frame.put(

@@ -108,3 +108,36 @@ test "two long marks don't touch each other, or cover the warning" {
     expect text.replace("\n", " ").count("×14 ") == 2 and text.contains("The ring closes in 2")
   }
 }
+
+test "from 40 columns up, no words are cut off and the lists of keys don't touch" {
+  var state = Game.new(), seen = List<Text>()
+
+  // A dead heat, a bout that the ring decides, and two that Red wins by shoving.
+  while state.champion() is none or state.scene is not :score or state.age < 200 {
+    words = commentary.prompt(state) + commentary.caption(state, 80)
+    if not seen.has(words) {
+      seen.push(words)
+      for columns in 40..=90 { expect_whole_words(state, columns) }
+    }
+
+    if state.scene is :title | :score and state.age == 200 { state.proceed() }
+    if state.wins.red > 0 or (state.bout.ring.is_refought and state.age == 100) {
+      state.tap(:red, :shove)
+    }
+
+    state.tick()
+  }
+
+  expect seen.has("Blue is caught by the closing ring.")
+  state.toggle_pause()
+  for columns in 40..=90 { expect_whole_words(state, columns) }
+}
+
+fn expect_whole_words(state: Game, columns: Int) {
+  text = drawn(state, columns).text()
+  rows = text.lines()
+  expect rows[..2].join("\n").contains(commentary.prompt(state))
+  expect rows[21].contains(commentary.caption(state, columns))
+  expect rows[23].trim().starts_with("W sh") and rows[23].contains("I sh")
+  expect rows[23].contains("D si") and rows[23].contains("  L si")
+}
