@@ -37,6 +37,9 @@ pub fn Bout.tapped(self, side: Side, move: Move) -> Bout {
 
 // The bout one tick later.
 pub fn Bout.stepped(self) -> Bout {
+  // No move slows or hastens the ring.
+  claim result.ring.age == @ring.age + 1 and result.ring.is_refought == @ring.is_refought
+
   // No clash loses a tap: a queued move either starts or goes on waiting.
   claim every side: Side {
     if @wrestler(side).action.queued is some(move) {
@@ -126,6 +129,14 @@ pub fn Bout.stepped(self) -> Bout {
     }
   }
 
+  // The straw never pushes or tips a man who's standing still, chest to chest with another.
+  claim if gap(@red, @blue) == wrestler.contact_gap and is_still(@red) and is_still(@blue) {
+    every side: Side {
+      is_still(untouched.wrestler(side))
+        and result.wrestler(side).position == @wrestler(side).position
+    }
+  }
+
   // A blow lands on a man in reach who neither stops it nor strikes at the same tick.
   claim every side: Side {
     every blow: Move {
@@ -195,6 +206,10 @@ spec fn has_taken(blow: Move, before: Wrestler, after: Wrestler) -> Bool {
 // Where the blows so far would leave him.
 spec fn stopping_point(man: Wrestler) -> Int { man.position + man.slide }
 
+spec fn is_still(man: Wrestler) -> Bool {
+  man.action.stance is :ready and man.lean == 0 and man.slide == 0 and man.sway == 0
+}
+
 spec fn is_acted_on(before: Wrestler, after: Wrestler) -> Bool {
   is_driven_back = before.slide < 0 and before.action.stance is not :charge
   (not is_driven_back or after.position < before.position)
@@ -254,6 +269,14 @@ fn Bout.kept_apart(self) -> Bout {
     }
   }
 
+  // Nobody is handed to the oncoming straw: a man who gives ground still stops 250 mm inside it.
+  claim every side: Side {
+    if @ring.is_closing() and result.wrestler(side) != @wrestler(side) {
+      min(result.wrestler(side).position, stopping_point(result.wrestler(side)))
+        >= 250 - @ring.radius()
+    }
+  }
+
   Bout { ..self, red: @red.kept_apart(@blue, @ring), blue: @blue.kept_apart(@red, @ring) }
 }
 
@@ -298,7 +321,7 @@ pub spec fn mirrored(bout: Bout) -> Bout { Bout { ..bout, red: bout.blue, blue: 
 // A bout starts as its own mirror image, and every tap, tick and verdict respects the mirror. So
 // swapping the players' taps gives the mirrored result, however long the bout.
 pub proof fn neither_side_is_favoured(bout: Bout, side: Side, move: Move) {
-  claim mirrored(Bout {}) == Bout {}
+  claim mirrored(Bout { ring: bout.ring }) == Bout { ring: bout.ring }
   claim mirrored(bout).tapped(side.other(), move) == mirrored(bout.tapped(side, move))
   claim if bout.stepped() returns next { mirrored(bout).stepped() == mirrored(next) }
   claim (mirrored(bout).verdict() == some(:won(side.other())))

@@ -45,6 +45,10 @@ pub type Game {
   // A bout is over exactly when somebody is out or down.
   claim (@scene is :title | :crouch | :fight)
     == (is_standing_in_ring(@bout.red, @bout.ring) and is_standing_in_ring(@bout.blue, @bout.ring))
+  // Whatever is tapped, no fight outlasts 24.1 seconds, or 14.1 if it's being fought again.
+  claim if @scene is :fight {
+    @bout.ring.ms_fought() < if @bout.ring.is_refought { 14_100 } else { 24_100 }
+  }
   // No bout starts once the match is won, so there's never a second champion.
   claim if @scene is :title | :crouch | :fight { max(@wins.red, @wins.blue) < wins_needed }
   claim min(@wins.red, @wins.blue) < wins_needed
@@ -121,6 +125,11 @@ pub fn Game.proceed(edit self) {
 
   // And the match after it always starts from nothing.
   claim if @scene is :crouch and (old self).champion() is not none { @wins == Wins {} }
+
+  // A bout counts as fought again just when the one before it was a dead heat.
+  claim if @scene is :crouch and old @scene is not :crouch {
+    @bout.ring.is_refought == (old @scene is :score and (old @bout).verdict() == some(:dead_heat))
+  }
 
   // Ending a pause does nothing else.
   claim if old @is_paused { identical(self, Game { ..old self, is_paused: false }) }

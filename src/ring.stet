@@ -1,5 +1,6 @@
 // The ring, which closes in on a bout that drags. It goes by the bout's clock alone, and has one
 // radius for both ends. Distances are in millimetres.
+import ./action
 
 const full_radius = 2275
 
@@ -20,6 +21,13 @@ pub data Ring {
   is_refought: Bool = false,
 }
 
+// The claims give times and distances as README.md does, and not by the constants that they check.
+pub spec fn Ring.ms_fought(self) -> Int { @age * action.tick.ms() }
+
+spec fn Ring.ms_open(self) -> Int {
+  if @is_refought { 5000 } else { 15_000 }
+}
+
 // The ring one tick later.
 pub fn Ring.advanced(self) -> Ring { Ring { ..self, age: @age + 1 } }
 
@@ -28,9 +36,15 @@ pub fn Ring.open_ticks_left(self) -> Int {
   (if @is_refought { refought_open_ticks } else { open_ticks }) - @age
 }
 
-pub fn Ring.is_closing(self) -> Bool { @open_ticks_left() < 0 }
+pub fn Ring.is_closing(self) -> Bool {
+  claim result == (@ms_fought() > @ms_open())
+
+  @open_ticks_left() < 0
+}
 
 pub fn Ring.radius(self) -> Int {
+  claim result == max(2275 - 5 * max(@ms_fought() - @ms_open(), 0) / 20, 0)
+
   if @is_closing() { max(full_radius + @open_ticks_left() * closing_speed, 0) } else { full_radius }
 }
 
@@ -39,5 +53,7 @@ pub fn Ring.holds(self, position: Int) -> Bool { @radius() > 0 and position.abs(
 
 // How far from the centre there's room to part two bodies. It's negative in the smallest rings.
 pub fn Ring.room(self) -> Int {
+  claim result == if @ms_fought() > @ms_open() { @radius() - 250 } else { 2275 }
+
   if @is_closing() { @radius() - closing_margin } else { @radius() }
 }

@@ -51,6 +51,8 @@ pub fn Wrestler.has_fallen(self) -> Bool { @lean.abs() >= falling_lean }
 pub fn Wrestler.has_lost(self, ring: Ring) -> Bool { @is_out(ring) or @has_fallen() }
 
 pub fn Wrestler.has_heels_on_straw(self, ring: Ring) -> Bool {
+  claim result == (@position + ring.radius() <= 350)
+
   @position <= straw_grip - ring.radius()
 }
 
