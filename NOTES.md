@@ -30,6 +30,7 @@ None.
 - Two men who overlap each give half the ground, and the one with room gives what the other can't. Ground that a man is still going to slide over doesn't count as room. Once the ring has begun to close, nor does the 250 mm inside the straw. Two men who have no room stay overlapped.
 - A stumble can leave the wrestlers at each other's ends. Their keys and their parts of the scoreboard stay where they were.
 - A bout's clock starts with the charge, and stops in a pause. The straw is 2,275 mm from the centre for 15 seconds, or for 5 after any dead heat, and then comes in by 5 mm at every tick.
+- On the screen the ring closes from the sides and keeps its depth, so that the wrestlers' feet don't hide it.
 - Each number of the countdown is up for a whole second, and the last ends with the straw's first step. So in a first bout the 3 appears at 12.02 seconds.
 - A man who's out in a closing ring was "caught" by it, unless that tick took him further from the centre. For any other loss, the caption blames the last blow that sent the loser the way he went, whether he made it or took it.
 - The replay is the last second and a half and the fall, at a third of the speed. The game then waits for Space.

@@ -1,11 +1,11 @@
 # Sumo for Two
 
-Quick sumo bouts for two friends at one keyboard. Step over the straw or fall, and you lose the bout. Three bouts win the match.
+Quick sumo bouts for two friends at one keyboard. Go over the straw, fall or get caught by the closing ring, and you lose the bout. Three bouts win the match.
 
     stet build
     tmp/main
 
-The ring fills the terminal, and looks best at 80 by 24 or larger, with 256 colors.
+The ring fills the terminal, and looks best at 80 by 24 or larger, with 256 colors. Its text needs 40 columns.
 
 | Move | Red | Blue | What it's for |
 |-|-|-|-|
@@ -29,6 +29,11 @@ So holding a key loses to a friend who taps once for each windup, 200 to 340 ms 
 | Brace | Pulls |
 | Sidestep | Pulls. With no room behind you, shove at every second windup instead. |
 
+## The closing ring
+After 15 seconds of fighting, **the ring closes in.** The line under it counts down the last three. The straw then comes in from 2,275 mm at 250 mm a second on both sides, and leaves dark ground behind it. It never pushes you, but you're out once it has passed your middle, so the man who's further from the centre has to attack. Nothing is left at 24.1 seconds, so every bout is over by then.
+
+If you both go at the same tick, it's a dead heat. That bout is fought again with the whole ring, which starts closing after 5 seconds and is gone at 14.1. The crouch and pauses don't count.
+
 ## Keys that some terminals garble
 A terminal without Kitty's keyboard protocol sends a few different keys as the same bytes:
 - **Blue's I under Ctrl** is sent as Tab, so it's lost while anybody holds Ctrl. His ↑ still works. Tab isn't a shove, since that would let Red move Blue.
@@ -42,20 +47,23 @@ These hold unless a number overflows, which is checked at run time. They start f
 - **Taps.** A tap starts its own wrestler's move or becomes his one waiting move, and doesn't touch the other wrestler. A waiting move is kept until it starts, he taps again or the bout ends. It starts at the very tick when he's free, and only once.
 - **Timing.** Every move has its whole windup, and leads to a whole recovery, or for a shove that's stopped, a rebound or a stumble that's at least as long. No tap or clash shortens or lengthens any of those. A shove's windup is the longer one just when he's winded, and that's settled when it starts.
 - **Blows.** Nobody is jolted except at the tick when a shove or a pull completes its windup. Only a brace or a sidestep that's up at that tick stops a shove, and only a sidestep stops a pull. Otherwise a man in reach is driven back or dragged forward, and so one who's recovering always is. Stopping a shove uses the defence up, and a man who sidesteps one is neither driven back nor tipped by it. Two men chest to chest are in reach, and a man out of reach isn't touched. How hard a blow is, how a man's drag forward turns into ground, and what two blows at the same tick do, are only tested.
-- **The straw.** Parting two bodies never puts a man out, and never saves one who's been carried out. If the blows so far would leave him inside the straw, it doesn't use up the ground that he needs to stop in. Two men who overlap are parted if either has 20 cm of room, unless one is stumbling.
+- **The closing.** Every bout starts with the whole ring, and the straw keeps to the times above, whatever is tapped. It starts early just after a dead heat, and stands still in a pause and from the verdict on. No fight lasts longer than 24.1 seconds' worth of ticks, or 14.1 if it's fought again. The straw doesn't move or tip two men who stand still, chest to chest.
+- **The straw.** A man is out just when blows, his own moves or the closing ring leave his middle past where the straw now is, or no ring is left. Parting two bodies never puts a man out, and never saves one who's out. If the blows so far would leave him inside the straw, it doesn't use up the ground that he needs to stop in. Once the ring is closing, a man who gives ground is left 250 mm more than that behind him, and those 250 mm aren't room. Two men who overlap are parted if either has 20 cm of room, unless one is stumbling.
 - **The verdict.** Every bout starts even, and ends at the first tick when somebody is out or down, and in no other way short of quitting. If only one is, the other gets one win. If both are, nobody scores. Nothing else changes the score until a match has been won, and the champion is the one player with three wins.
 - **The result.** During the fall, the score's first half second and a champion's first two seconds, a key can do nothing to the game but pause or resume it. Time in a pause doesn't count.
 - **The replay.** It goes through the last ticks of this bout and no other, in order, up to the verdict. Neither watching nor skipping it changes the bout or the score.
 
 ## What's only tested
 - How far each clash moves and tips a man, and how two men share the ground when they're parted.
+- That a shove goes by where the straw is at the tick when it lands.
+- That until the straw moves, a bout goes as it did before the ring could close. That's checked against a record of 600 random bouts.
 - What winds a man, for how long, and that the screen shows it.
-- That each key held down can be beaten by a player whose timing varies from tap to tap. That covers each answer in the table above, and keys that are tapped five or more times a second. A player who takes 200 ms can afford one late brace.
+- That each key held down can be beaten by a player whose timing varies from tap to tap. That covers each answer in the table above, and keys that are tapped five or more times a second, in a first bout and in one that's fought again. A player who takes 200 ms can afford one late brace.
 - Turning the terminal's bytes into keys, including a tap while the other player floods the keyboard or holds Ctrl or Alt. That leaves out the garbled keys above.
-- That the fall lasts 1.6 seconds, that Space works as soon as a wait is over, and that the top line offers it just while it works.
+- That the fall lasts 1.6 seconds, that Space works as soon as a wait is over, and that the prompt offers it just while it works.
 - That the game keeps to the clock, and comes back paused from Ctrl-Z.
-- That the replay is long enough to have the deciding blow, and ends with the fall.
-- The picture, the meters and the captions, and that they show the replay as it was seen.
+- That the replay is long enough to have the deciding blow, if there was one, and ends with the fall.
+- The picture, the meters and the captions, and that they show the replay as it was seen. That includes that the straw is drawn where it is, the countdown, and that the text fits in 40 columns.
 
 ## The code
-In src/, the rules are action (timing), breath, wrestler (footing and balance), clash, bout and game (the match). stage draws the picture and scoreboard the text. app joins those to the keys and the clock, and main to the terminal. fairness has the proof that swapping sides mirrors a whole match.
+In src/, the rules are action (timing), breath, ring (the closing), wrestler (footing and balance), clash, bout and game (the match). stage draws the picture and scoreboard the text. app joins those to the keys and the clock, and main to the terminal. fairness has the proof that swapping sides mirrors a whole match.
