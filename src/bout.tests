@@ -319,6 +319,7 @@ test "whichever key is held or mashed, some one answer at an ordinary pace keeps
   per_second: TapsPerSecond,
   seed: u64,
 ) {
+  set_time_limit(120s)
   start = each(Bout {}, refought)
   var rng = random.new(seed)
   for held in Move.all {
