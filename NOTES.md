@@ -1,7 +1,10 @@
 # Notes
 
 ## Open questions
-None.
+The ticket on choosing a match's length left these open. Each has the answer that the game gives today.
+- **Who's champion if a match is shortened so far that both have enough wins?** The leader, whoever got there first. If they're level, as at 2–2 in a match to 1 or 2, nobody is, and the next win takes it (rule 1).
+- **May a digit change a headline that has only just appeared?** No, by rule 8. One that would make or unmake a champion is ignored for as long as Space is, and any other works at once. A champion who's made by a digit gets his own two seconds.
+- **May a match be settled by shortening it just after a dead heat?** Yes. Rule 5's "we fight again" is taken to be about a match that goes on. The new match's first bout has the whole 15 seconds. If they lengthen the old match instead, the dead heat is fought again as usual.
 
 ## Rules that must always hold
 1. **Neither side is favoured.** Swapping sides gives the mirrored result, and it doesn't matter whose tap the terminal reports first within a tick.
@@ -16,8 +19,14 @@ None.
 10. **Whatever we tap, a bout has its verdict within 24.1 seconds of fighting,** or 14.1 if it's being fought again.
 11. **The straw that I see, live or in the replay, is the straw that I'm judged by,** and it favours neither side.
 12. **Until the straw moves, the clock makes no difference to a bout.**
+13. **Choosing a length never gives either of us a win, or takes one away.**
+14. **The length that the screen shows is the one that we're playing to.**
+15. **If nobody presses a digit, every match is first to three,** and goes as if there were no choice.
 
 ## Other rules
+- On the title and score screens, the keys 1 to 5 set how many wins take the match. It's 3 at the start, and a choice lasts through later matches. Anywhere else, or in a pause, they do nothing. A digit that's ignored isn't kept for later.
+- Wins that a shortened match has no marks for still count, and show again if it's lengthened.
+- "First to 3 (keys 1-5)" is under the caption, where the meters are in a fight. It stays up if the title or the score is paused.
 - The opening charge is automatic and even. Taps during the crouch or a pause are dropped, and one during the charge is the first move after it.
 - A tick is 20 ms, so a dead heat means losing within the same 20 ms, even if one man is further out.
 - The straw moves first in a tick, and everything in that tick goes by where it now is. It never pushes or tips anybody, and it stops at the verdict.
@@ -29,7 +38,7 @@ None.
 - A pull from a man who's far back on his heels may be too weak to tip the other forward, but never tips him backward.
 - Two men who overlap each give half the ground, and the one with room gives what the other can't. Ground that a man is still going to slide over doesn't count as room. Once the ring has begun to close, nor does the 250 mm inside the straw. Two men who have no room stay overlapped.
 - A stumble can leave the wrestlers at each other's ends. Their keys and their parts of the scoreboard stay where they were.
-- A bout's clock starts with the charge, and stops in a pause. The straw is 2,275 mm from the centre for 15 seconds, or for 5 after any dead heat, and then comes in by 5 mm at every tick.
+- A bout's clock starts with the charge, and stops in a pause. The straw is 2,275 mm from the centre for 15 seconds, or for 5 if a dead heat is being fought again, and then comes in by 5 mm at every tick.
 - On the screen the ring closes from the sides and keeps its depth, so that the wrestlers' feet don't hide it.
 - Each number of the countdown is up for a whole second, and the last ends with the straw's first step. So in a first bout the 3 appears at 12.02 seconds.
 - A man who's out in a closing ring was "caught" by it, unless that tick took him further from the centre. For any other loss, the caption blames the last blow that sent the loser the way he went, whether he made it or took it.
