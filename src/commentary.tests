@@ -54,7 +54,7 @@ fn hold_space_until(edit state: Game, scene: game.Scene) {
 test "either winner is announced by his own name, and then offered a new match" {
   (winner, name) = each((Side.red, "RED"), (Side.blue, "BLUE"))
   var state = Game.new()
-  for _ in 0..game.wins_needed {
+  for _ in 0..3 {
     hold_space_until(edit state, :crouch)
     while state.scene is :crouch | :fight {
       state.tap(winner, :shove)

@@ -6,7 +6,8 @@ import ./side { Side }
 
 part fairness
 
-pub const wins_needed = 3
+// How many wins take a match.
+pub type Length = Int where 1 <= it <= 5
 
 pub const crouch_ticks = 80
 const finish_ticks = 80
@@ -30,12 +31,22 @@ pub fn Wins.of(self, side: Side) -> Size {
   if side is :red { @red } else { @blue }
 }
 
+// A match that's been shortened can leave both players with enough wins, so it takes a lead too.
+fn Wins.champion(self, needed: Length) -> Side? {
+  Side.all.first_where(side => @of(side) >= needed and @of(side) > @of(side.other()))
+}
+
+spec fn is_settled(wins: Wins, needed: Int) -> Bool {
+  max(wins.red, wins.blue) >= needed and wins.red != wins.blue
+}
+
 pub type Game {
   pub readonly scene: Scene = :title,
-  // How many ticks the scene has lasted.
+  // How many ticks the scene has lasted. The score starts over if a new length makes a champion.
   pub readonly age: Size = 0,
   pub readonly is_paused: Bool = false,
   pub readonly wins: Wins = Wins {},
+  pub readonly wins_needed: Length = 3,
   pub readonly bout: Bout = Bout {},
   // The bout at each of its latest ticks, oldest first.
   tape: List<Bout> = [],
@@ -49,9 +60,9 @@ pub type Game {
   claim if @scene is :fight {
     @bout.ring.ms_fought() < if @bout.ring.is_refought { 14_100 } else { 24_100 }
   }
-  // No bout starts once the match is won, so there's never a second champion.
-  claim if @scene is :title | :crouch | :fight { max(@wins.red, @wins.blue) < wins_needed }
-  claim min(@wins.red, @wins.blue) < wins_needed
+  // No bout starts once the match is won.
+  claim if @scene is :title | :crouch | :fight { not is_settled(@wins, @wins_needed) }
+  claim if @scene is :title { @wins == Wins {} }
   // The tape never has any of an earlier bout, and it runs up to the verdict.
   claim if @scene is :title | :crouch { @tape.is_empty() }
   claim if @scene is :finish | :replay | :score { @tape.last() == some(@bout) }
@@ -63,7 +74,7 @@ pub type Game {
     }
   }
   // Nothing but time gets past a result that has yet to be seen, and nothing is kept for later.
-  claim every pub method except [tick] {
+  claim every pub method except [tick, choose_length] {
     if (old self).has_unseen_result() {
       identical(self, Game { ..old self, is_paused: @is_paused })
     }
@@ -73,7 +84,7 @@ pub fn Game.new() -> Game { Game {} }
 
 // The times as README.md gives them, and not in the ticks that they're here to check.
 pub spec fn Game.has_unseen_result(self) -> Bool {
-  time_due = if max(@wins.red, @wins.blue) >= wins_needed { 2s } else { 500ms }
+  time_due = if is_settled(@wins, @wins_needed) { 2s } else { 500ms }
   @scene is :finish or (@scene is :score and action.tick * @age < time_due)
 }
 
@@ -87,10 +98,31 @@ pub spec fn Game.differs_only_in_pause(self, other: Game) -> Bool {
 }
 
 pub fn Game.champion(self) -> Side? {
-  claim (result == some(:red)) == (@wins.red >= wins_needed)
-  claim (result == some(:blue)) == (@wins.blue >= wins_needed)
+  claim (result == some(:red)) == (@wins.red >= @wins_needed and @wins.red > @wins.blue)
+  claim (result == some(:blue)) == (@wins.blue >= @wins_needed and @wins.blue > @wins.red)
 
-  Side.all.first_where(side => @wins.of(side) >= wins_needed)
+  @wins.champion(@wins_needed)
+}
+
+// Between bouts, sets how many wins take the match. The score stands, so this may settle the match
+// or carry it on.
+pub fn Game.choose_length(edit self, length: Length) {
+  // A result that has yet to be seen stays up, with the same champion and the same time to go.
+  claim if (old self).has_unseen_result() {
+    identical(self, Game { ..old self, wins_needed: @wins_needed })
+      and @champion() == (old self).champion()
+  }
+
+  if @is_paused or @scene is not :title | :score { return }
+
+  // The headline that's up must have had its time, and a new champion's time starts now.
+  champion = @wins.champion(length)
+  if champion != @champion() {
+    if not @can_proceed() { return }
+    if champion is not none { @age = 0 }
+  }
+
+  @wins_needed = length
 }
 
 // Taps count only while the bout is on, so mashing through a replay starts nothing.
@@ -120,15 +152,17 @@ pub fn Game.can_proceed(self) -> Bool {
 // Ends a pause, or moves on from a scene that's waiting or may be skipped.
 pub fn Game.proceed(edit self) {
   // Only a match that's been won has its score wiped.
-  claim @wins == old @wins
-    or ((old @wins.red >= wins_needed or old @wins.blue >= wins_needed) and @wins == Wins {})
+  claim @wins == old @wins or (is_settled(old @wins, old @wins_needed) and @wins == Wins {})
 
   // And the match after it always starts from nothing.
   claim if @scene is :crouch and (old self).champion() is not none { @wins == Wins {} }
 
-  // A bout counts as fought again just when the one before it was a dead heat.
+  // A bout counts as fought again just when the one before it in its match was a dead heat.
   claim if @scene is :crouch and old @scene is not :crouch {
-    @bout.ring.is_refought == (old @scene is :score and (old @bout).verdict() == some(:dead_heat))
+    @bout.ring.is_refought
+      == (old @scene is :score
+        and (old @bout).verdict() == some(:dead_heat)
+        and (old self).champion() is none)
   }
 
   // Ending a pause does nothing else.
@@ -150,10 +184,12 @@ pub fn Game.proceed(edit self) {
 }
 
 fn Game.start_bout(edit self) {
+  is_same_match = @champion() is none
   self = Game {
     scene: :crouch,
-    wins: if @champion() is none { @wins } else { Wins {} },
-    bout: Bout { ring: Ring { is_refought: @bout.verdict() == :dead_heat } },
+    wins: if is_same_match { @wins } else { Wins {} },
+    wins_needed: @wins_needed,
+    bout: Bout { ring: Ring { is_refought: is_same_match and @bout.verdict() == :dead_heat } },
   }
 }
 

@@ -211,3 +211,79 @@ test "the ring closes ten seconds sooner after each dead heat, and not after a w
     expect game.play_quietly(side) == 20.58s and game.wins.of(side) == wins
   }
 }
+
+// Leaves the score up for three seconds.
+fn Game.linger(edit self) {
+  @wait_for(:score)
+  for _ in 0..150 { @tick() }
+}
+
+// A match to 3 in which these players have won a bout each, and the score has been seen.
+fn after_wins(winners: [Side]) -> Game {
+  var game = Game.new()
+  for winner in winners { game.play(winner) }
+  game.linger()
+  game
+}
+
+test "if a shorter match leaves both with enough wins, the leader is champion" {
+  (leader, other) = each((Side.red, Side.blue), (:blue, :red))
+  var game = after_wins(each([other, leader, leader], [leader, leader, other]))
+  game.choose_length(1)
+  expect game.champion() == leader and game.wins.of(leader) == 2 and game.wins.of(other) == 1
+}
+
+test "if a shorter match leaves them level, the next win takes it" {
+  (winner, length) = (each(Side.all), each(1, 2))
+  var game = after_wins([:red, :red, :blue, :blue])
+  game.choose_length(length)
+  expect game.champion() is none and game.wins_needed == length
+  game.play(winner)
+  expect game.champion() == winner
+  expect game.wins.of(winner) == 3 and game.wins.of(winner.other()) == 2
+}
+
+test "a dead heat is fought again only if its match goes on" {
+  side = each(Side.all)
+  var game = after_wins([side])
+  expect game.play_quietly() == 22.32s and game.bout.verdict() == :dead_heat
+  game.linger()
+  game.choose_length(1)
+  expect game.champion() == side
+
+  (length, time, wins) = each((1, 22.32s, 0), (2, 12.32s, 1))
+  game.linger()
+  game.choose_length(length)
+  expect game.play_quietly() == time and game.wins.of(side) == wins
+}
+
+test "a champion who's made by a shorter match has two seconds, whatever is pressed" {
+  side = each(Side.all)
+  var game = after_wins([side, side])
+  game.choose_length(2)
+  for _ in 0..100 {
+    for length in 1..=5 { game.choose_length(length) }
+    game.proceed()
+    expect game.scene is :score and game.champion() == side and game.wins_needed == 2
+    game.tick()
+  }
+
+  game.proceed()
+  expect game.scene is :crouch and game.wins == Wins {} and game.wins_needed == 2
+}
+
+test "a length is refused only while it would change a headline that has yet to be seen" {
+  (wins, length, wait) = each((2, 5, 0s), (2, 2, 500ms), (3, 1, 0s), (3, 5, 2s))
+  side = each(Side.all)
+  var game = Game.new()
+  for _ in 0..wins { game.play(side) }
+  game.wait_for(:score)
+  for _ in 0..wait.ms() / 20 {
+    game.choose_length(length)
+    game.tick()
+  }
+
+  expect game.wins_needed == 3
+  game.choose_length(length)
+  expect game.wins_needed == length
+}

@@ -44,7 +44,7 @@ pub fn draw(edit frame: Frame, state: Game) {
   put_centred(edit frame, frame.rows - 3, caption, Style { bold: true })
   for side in Side.all {
     action = shown.wrestler(side).action
-    put_at_end(edit frame, 0, side, score(side, state.wins.of(side)))
+    put_at_end(edit frame, 0, side, score(side, state.wins.of(side), state.wins_needed))
     put_at_end(edit frame, frame.rows - 1, side, key_list(side, action, is_roomy), key_margin)
     if state.scene is :fight | :replay {
       // The winded mark goes beside the meter, or right above it if his status is beside it.
@@ -75,10 +75,9 @@ fn put_at_end(edit frame: Frame, row: Int, side: Side, runs: [Run], margin: Int 
   }
 }
 
-fn score(side: Side, wins: Int) -> List<Run> {
+fn score(side: Side, wins: Int, needed: game.Length) -> List<Run> {
   style = Style { color: color(side), bold: true }
-  marks =
-    List.filled_by(game.wins_needed, at => Run { text: if at < wins { "●" } else { "○" }, style })
+  marks = List.filled_by(needed, at => Run { text: if at < wins { "●" } else { "○" }, style })
   [Run { text: " {side.title.upper_ascii()} ", style: Style { ..style, reverse: true } }] + marks
 }
 
