@@ -46,6 +46,11 @@ fn warning(ring: Ring) -> Text {
   if seconds <= countdown_seconds { "The ring closes in {seconds}" } else { "" }
 }
 
+// The line under the caption, on the screens where the length can be chosen.
+pub fn match_length(state: Game) -> Text {
+  if state.scene is :title | :score { "First to {state.wins_needed} (keys 1-5)" } else { "" }
+}
+
 // What Space would do, or what else is going on.
 pub fn prompt(state: Game) -> Str {
   if state.is_paused { return "Space: go on   Q: quit" }

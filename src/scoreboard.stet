@@ -21,8 +21,10 @@ const winded_columns = 55
 // Below this width the lists of keys give up their margins, to leave a gap between them.
 const cramped_columns = 42
 
-// How far the longer score reaches from its edge, with a space after it.
-const score_columns = 14
+// How far the longer name reaches from its edge, and how wide a mark is, each with a space after
+// it.
+const name_columns = 8
+const mark_columns = 2
 
 // The balance meter has this many cells on each side of upright.
 const meter_reach = 5
@@ -39,9 +41,11 @@ pub fn draw(edit frame: Frame, state: Game) {
 
   // A prompt that the scores would cut off goes under them, over the top of the picture.
   (prompt, caption) = (commentary.prompt(state), commentary.caption(state, frame.columns))
+  score_columns = name_columns + mark_columns * state.wins_needed
   prompt_row = if prompt.size + 2 * score_columns <= frame.columns { 0 } else { rows_above }
   put_centred(edit frame, prompt_row, prompt, Style { bold: state.scene is not :fight })
   put_centred(edit frame, frame.rows - 3, caption, Style { bold: true })
+  put_centred(edit frame, frame.rows - 2, commentary.match_length(state), Style {})
   for side in Side.all {
     action = shown.wrestler(side).action
     put_at_end(edit frame, 0, side, score(side, state.wins.of(side), state.wins_needed))

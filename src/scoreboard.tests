@@ -111,8 +111,9 @@ test "two long marks don't touch each other, or cover the warning" {
 
 test "from 40 columns up, no words are cut off and the lists of keys don't touch" {
   var state = Game.new(), seen = List<Text>()
+  state.choose_length(each(1, 2, 3, 4, 5))
 
-  // A dead heat, a bout that the ring decides, and two that Red wins by shoving.
+  // A dead heat, a bout that the ring decides, and as many more as Red needs, won by shoving.
   while state.champion() is none or state.scene is not :score or state.age < 200 {
     words = commentary.prompt(state) + commentary.caption(state, 80)
     if not seen.has(words) {
@@ -136,6 +137,14 @@ test "from 40 columns up, no words are cut off and the lists of keys don't touch
 fn expect_whole_words(state: Game, columns: Int) {
   text = drawn(state, columns).text()
   rows = text.lines()
+  expect rows[0].contains(" RED ") and rows[0].contains(" BLUE")
+  expect rows[0].count("●") + rows[0].count("○") == 2 * state.wins_needed
+  expect if state.scene is :title | :score {
+    rows[22].trim() == "First to {state.wins_needed} (keys 1-5)"
+  } else {
+    not text.contains("First to")
+  }
+
   expect rows[..2].join("\n").contains(commentary.prompt(state))
   expect rows[21].contains(commentary.caption(state, columns))
   expect rows[23].trim().starts_with("W sh") and rows[23].contains("I sh")
