@@ -53,10 +53,17 @@ pub fn App.press(edit self, key: Key) {
   }
 
   // No key hurries the fall or the score.
-  claim if was.has_unseen_result() { @game.differs_only_in_pause(was) }
+  claim if was.has_unseen_result() {
+    @game.differs_only_in_pause(was)
+      or (keys.promised_length(key) is not none
+        and @game.differs_only_in_length(was)
+        and @game.champion() == was.champion())
+  }
 
   // No other key touches the game, and no key touches the clock.
-  claim if keys.promised_tap(key) is none and key is not :escape | :char(' ') {
+  claim if keys.promised_tap(key) is none
+      and keys.promised_length(key) is none
+      and key is not :escape | :char(' ') {
     identical(@game, was)
   }
 
@@ -70,6 +77,7 @@ pub fn App.press(edit self, key: Key) {
     :escape => @game.toggle_pause()
     // Q is next to Red's keys, so it mustn't work while anybody could be mashing them.
     :char('q' | 'Q') => if @game.is_paused or @game.scene is :title { @has_quit = true }
+    _ if keys.length_for(key) is some(length) => @game.choose_length(length)
     else => if keys.tap_for(key) is some(tap) { @game.tap(tap.side, tap.move) }
   }
 }

@@ -1,4 +1,5 @@
 // These tests run the game with no terminal.
+import ./commentary
 import ./picture { Ink }
 import ./side { Side }
 
@@ -295,4 +296,151 @@ test "the line under the ring warns of the closing, and sooner when the bout is 
     expect screen.line_under_ring() == "They went together, so nobody scores."
     screen.wait(10s)
   }
+}
+
+// Presses a key, and then takes three seconds over the next.
+fn Screen.choose(edit self, key: Str) {
+  @press(key)
+  @wait(3s)
+}
+
+// This player wins some bouts by shoving, and the score is up for three seconds after each.
+fn Screen.win(edit self, side: Side, bouts: Int = 1) {
+  for _ in 0..bouts {
+    @press(" ")
+    while @app.game.scene is not :score {
+      @app.press(:char(keys.letter(side, :shove)))
+      @next_tick()
+    }
+
+    @wait(3s)
+  }
+}
+
+// Whether the top row has these marks for this player and the other, each read from his name.
+fn Screen.shows_marks(
+  self,
+  side: Side,
+  his: Str,
+  others: Str,
+  size: (Int, Int) = (80, 24),
+) -> Bool {
+  (red, blue) = if side is :red { (his, others) } else { (others, his) }
+  text = @app.frame(size, :no_color).text()
+  cells = text.lines()[0].char_list()
+  cells[..size.0 / 2].filter(cell => cell is '●' | '○') == red.char_list()
+    and cells[size.0 / 2..].filter(cell => cell is '●' | '○').reversed() == blue.char_list()
+}
+
+fn Screen.announces(self, side: Side, word: Str) -> Bool {
+  commentary.headline(@app.game) is some((text, _)) and text == "{side.title.upper_ascii()} {word}"
+}
+
+test "a match to 1 is chosen on the title, and the next match is to 1 too" {
+  side = each(Side.all)
+  var screen = Screen.new()
+  screen.press(each("", "0", "6", "7", "8", "9"))
+  expect screen.shows("First to 3 (keys 1-5)") and screen.shows_marks(side, "○○○", "○○○")
+  screen.press("1")
+  expect screen.shows("First to 1 (keys 1-5)") and screen.shows_marks(side, "○", "○")
+  screen.win(side)
+  expect screen.announces(side, "CHAMPION")
+  screen.press(" ")
+  expect screen.app.game.scene is :crouch and screen.shows_marks(side, "○", "○")
+  screen.win(side.other())
+  expect screen.announces(side.other(), "CHAMPION") and screen.shows("First to 1 (keys 1-5)")
+}
+
+test "a match to 5 has no champion until a fifth win" {
+  side = each(Side.all)
+  var screen = Screen.new()
+  screen.press("5")
+  for winner in List.filled(4, side) + List.filled(4, side.other()) {
+    screen.win(winner)
+    expect screen.announces(winner, "WINS") and screen.shows("Space: next bout")
+  }
+
+  screen.win(side.other())
+  expect screen.announces(side.other(), "CHAMPION") and screen.shows_marks(side, "●●●●○", "●●●●●")
+}
+
+test "shortening a match settles it there and then" {
+  side = each(Side.all)
+  var screen = Screen.new()
+  screen.win(side, 2)
+  caption = screen.line_under_ring()
+  screen.press("2")
+  expect screen.announces(side, "CHAMPION") and screen.shows_marks(side, "●●", "○○")
+  expect screen.line_under_ring() == caption and caption.contains("takes a shove")
+  expect not screen.shows("Space") and screen.hold_space_through(:score) == 2s
+  expect screen.app.game.scene is :crouch and screen.shows_marks(side, "○○", "○○")
+}
+
+test "lengthening a match that's been won carries it on" {
+  side = each(Side.all)
+  var screen = Screen.new()
+  screen.win(side.other())
+  screen.win(side, 3)
+  expect screen.announces(side, "CHAMPION")
+  screen.press("5")
+  expect screen.announces(side, "WINS") and screen.shows("Space: next bout")
+  expect screen.shows_marks(side, "●●●○○", "●○○○○")
+  screen.win(side, 2)
+  expect screen.announces(side, "CHAMPION") and screen.shows_marks(side, "●●●●●", "●○○○○")
+}
+
+test "a win that has no mark in a shorter match isn't lost" {
+  side = each(Side.all)
+  var screen = Screen.new()
+  screen.win(side, 2)
+  screen.choose("1")
+  expect screen.announces(side, "CHAMPION") and screen.shows_marks(side, "●", "○")
+  screen.choose("3")
+  expect screen.announces(side, "WINS") and screen.shows_marks(side, "●●○", "○○○")
+}
+
+test "a digit does nothing from the crouch to the end of the replay, or in a pause" {
+  side = each(Side.all)
+  var screen = Screen.new(), scenes = List<game.Scene>()
+  screen.win(side)
+  screen.press(" ")
+  var undisturbed = copy screen
+  while screen.app.game.scene is not :score {
+    scenes.push_unique(screen.app.game.scene)
+    screen.press("1")
+    screen.app.press(:escape)
+    screen.press("1 {keys.letter(side, :shove)}")
+    screen.next_tick()
+    undisturbed.press("{keys.letter(side, :shove)}")
+    undisturbed.next_tick()
+    expect screen.app == undisturbed.app
+  }
+
+  screen.wait(3s)
+  expect scenes == [:crouch, :fight, :finish, :replay]
+  expect screen.announces(side, "WINS") and screen.shows_marks(side, "●●○", "○○○")
+  expect screen.shows("First to 3 (keys 1-5)")
+}
+
+test "a digit does nothing while the title or the score is paused" {
+  var screen = Screen.new()
+  screen.win(:red, each(0, 1))
+  screen.app.press(:escape)
+  screen.choose("1")
+  screen.choose(" ")
+  expect screen.shows("First to 3 (keys 1-5)") and screen.app.game.champion() is none
+}
+
+test "the score of a match to 5 fits on a small screen" {
+  (side, size) = (each(Side.all), each((40, 16), (60, 20), (80, 24)))
+  var screen = Screen.new()
+  screen.press("5")
+  screen.win(side.other(), 3)
+  screen.win(side, 4)
+  expect screen.shows_marks(side, "●●●●○", "●●●○○", size)
+
+  text = screen.app.frame(size, :no_color).text()
+  expect text.contains(" RED ") and text.contains(" BLUE")
+  expect text.contains("First to 5 (keys 1-5)") and text.contains("Space: next bout   Esc: pause")
+  expect text.contains(commentary.caption(screen.app.game, size.0))
 }

@@ -97,6 +97,10 @@ pub spec fn Game.differs_only_in_pause(self, other: Game) -> Bool {
   identical(self, Game { ..other, is_paused: @is_paused })
 }
 
+pub spec fn Game.differs_only_in_length(self, other: Game) -> Bool {
+  identical(self, Game { ..other, wins_needed: @wins_needed })
+}
+
 pub fn Game.champion(self) -> Side? {
   claim (result == some(:red)) == (@wins.red >= @wins_needed and @wins.red > @wins.blue)
   claim (result == some(:blue)) == (@wins.blue >= @wins_needed and @wins.blue > @wins.red)
@@ -109,8 +113,7 @@ pub fn Game.champion(self) -> Side? {
 pub fn Game.choose_length(edit self, length: Length) {
   // A result that has yet to be seen stays up, with the same champion and the same time to go.
   claim if (old self).has_unseen_result() {
-    identical(self, Game { ..old self, wins_needed: @wins_needed })
-      and @champion() == (old self).champion()
+    @differs_only_in_length(old self) and @champion() == (old self).champion()
   }
 
   if @is_paused or @scene is not :title | :score { return }

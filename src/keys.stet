@@ -1,6 +1,8 @@
-// Which key makes which move. Forward shoves and back pulls, whichever way the wrestler faces.
+// Which key makes which move or chooses which length. Forward shoves and back pulls, whichever way
+// the wrestler faces.
 import extra/tui { Key }
 import ./action { Move }
+import ./game { Length }
 import ./side { Side }
 
 pub data Tap { side: Side, move: Move }
@@ -53,6 +55,25 @@ pub fn tap_for(key: Key) -> Tap? {
   }
 
   none
+}
+
+// The digits as README.md gives them, to check `length_for`.
+pub spec fn promised_length(key: Key) -> Length? {
+  match key {
+    :char('1') => 1
+    :char('2') => 2
+    :char('3') => 3
+    :char('4') => 4
+    :char('5') => 5
+    else => none
+  }
+}
+
+pub fn length_for(key: Key) -> Length? {
+  claim result == promised_length(key)
+
+  :char(typed) = key else return none
+  Length.of(try typed.to_digit(10))
 }
 
 test "each move of each player has a letter of its own" {

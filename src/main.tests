@@ -225,6 +225,17 @@ test "Ctrl-Z comes back paused, whatever was typed just before or after it" {
   expect main() == 130 and last_screen().contains("Space: go on")
 }
 
+test "a digit chooses the length, and those inside another key's bytes don't" {
+  run_as_written()
+  Stdin.after(100ms, each("4", "\x1b4", "\x1b[52;5u"))
+  other_key = each("\x1b[1;5A", "\x1b[105;5u", "\x1b[15~")
+  at = each(1..other_key.size)
+  Stdin.after(300ms, other_key[..at])
+  Stdin.after(330ms, other_key[at..])
+  Stdin.after(500ms, "\x03")
+  expect main() == 130 and last_screen().contains("First to 4 (keys 1-5)")
+}
+
 test "the end of the input ends the game" {
   run_as_written()
   Stdin.stays_open = false

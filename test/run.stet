@@ -41,6 +41,9 @@ fn main() {
   wait_for(terminal, edit screen, "Slow replay", keys: "a".repeat(100) + "k" + "a".repeat(100))
   terminal.add(" ".bytes)
   wait_for(terminal, edit screen, "Space: next bout")
+  terminal.add("1".bytes)
+  wait_for(terminal, edit screen, "First to 1 (keys 1-5)")
+  wait_for(terminal, edit screen, "Space: new match")
   terminal.add("\x1b".bytes)
   wait_for(terminal, edit screen, "Q: quit")
   terminal.add("q".bytes)
