@@ -43,6 +43,22 @@ pub fn App.press(edit self, key: Key) {
     }
   }
 
+  // A digit sets the length if that can be done now, and leaves the score and the bout alone.
+  claim if keys.promised_length(key) is some(length) {
+    if was.accepts_length(length) {
+      @game.wins_needed == length and @game.differs_only_in_length_and_age(was)
+    } else {
+      identical(@game, was)
+    }
+  } else {
+    @game.wins_needed == was.wins_needed
+  }
+
+  // No key crowns a champion without giving him his two seconds.
+  claim if @game.champion() is not none and @game.champion() != was.champion() {
+    @game.scene is :score and @game.age == 0
+  }
+
   // Esc only pauses or resumes, and in a bout or a pause, Space only resumes.
   claim if key is :escape {
     @game.is_paused != was.is_paused and @game.differs_only_in_pause(was)

@@ -2,7 +2,7 @@
 part of game
 
 // Everything that can happen to a game.
-pub type Input = tap(Side, Move) | tick | proceed | toggle_pause
+pub type Input = tap(Side, Move) | tick | proceed | toggle_pause | choose_length(Length)
 
 fn Game.apply(edit self, input: Input) {
   match input {
@@ -10,6 +10,7 @@ fn Game.apply(edit self, input: Input) {
     :tick => @tick()
     :proceed => @proceed()
     :toggle_pause => @toggle_pause()
+    :choose_length(length) => @choose_length(length)
   }
 }
 
@@ -22,6 +23,7 @@ spec fn are_mirror_images(one: Game, other: Game) -> Bool {
     and other.age == one.age
     and other.is_paused == one.is_paused
     and other.wins == Wins { red: one.wins.blue, blue: one.wins.red }
+    and other.wins_needed == one.wins_needed
     and other.bout == bout.mirrored(one.bout)
     and other.tape.size == one.tape.size
     and every at in 0..one.tape.size { other.tape[at] == bout.mirrored(one.tape[at]) }

@@ -79,6 +79,8 @@ pub type Game {
       identical(self, Game { ..old self, is_paused: @is_paused })
     }
   }
+  // A length lasts, through later matches too, until another is chosen.
+  claim every pub method except [choose_length] { @wins_needed == old @wins_needed }
 
 pub fn Game.new() -> Game { Game {} }
 
@@ -101,6 +103,18 @@ pub spec fn Game.differs_only_in_length(self, other: Game) -> Bool {
   identical(self, Game { ..other, wins_needed: @wins_needed })
 }
 
+pub spec fn Game.differs_only_in_length_and_age(self, other: Game) -> Bool {
+  identical(self, Game { ..other, wins_needed: @wins_needed, age: @age })
+}
+
+// A length is taken between bouts, unless it would make or unmake a champion over a result that has
+// yet to be seen.
+pub spec fn Game.accepts_length(self, length: Length) -> Bool {
+  @scene is :title | :score
+    and not @is_paused
+    and not (@has_unseen_result() and is_settled(@wins, length) != is_settled(@wins, @wins_needed))
+}
+
 pub fn Game.champion(self) -> Side? {
   claim (result == some(:red)) == (@wins.red >= @wins_needed and @wins.red > @wins.blue)
   claim (result == some(:blue)) == (@wins.blue >= @wins_needed and @wins.blue > @wins.red)
@@ -111,6 +125,18 @@ pub fn Game.champion(self) -> Side? {
 // Between bouts, sets how many wins take the match. The score stands, so this may settle the match
 // or carry it on.
 pub fn Game.choose_length(edit self, length: Length) {
+  // It never gives anybody a win or takes one away, or touches the bout.
+  claim @differs_only_in_length_and_age(old self)
+  claim if (old self).accepts_length(length) {
+    @wins_needed == length
+  } else {
+    identical(self, old self)
+  }
+
+  // A new champion has his whole time, and no other choice makes the players wait.
+  claim @age
+    == if @champion() is not none and @champion() != (old self).champion() { 0 } else { old @age }
+
   // A result that has yet to be seen stays up, with the same champion and the same time to go.
   claim if (old self).has_unseen_result() {
     @differs_only_in_length(old self) and @champion() == (old self).champion()
