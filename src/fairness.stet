@@ -1,4 +1,5 @@
-// The proof that neither side is favoured, over a whole sitting. None of this runs in the game.
+// Proofs about a whole sitting, chiefly that neither side is favoured. None of this runs in the
+// game.
 part of game
 
 // Everything that can happen to a game.
@@ -49,5 +50,24 @@ pub fn swapping_sides_mirrors_the_match(inputs: [Input]) -> ProofOnly<Bool> {
       and every side: Side {
         (champion == some(side)) == (swapped_champion == some(side.other()))
       }
+  )
+}
+
+// Plays any inputs from the title screen, leaving out those that choose a length.
+pub fn three_wins_take_a_match_unless_chosen(inputs: [Input]) -> ProofOnly<Bool> {
+  claim result
+
+  var game = Game.new()
+  for input in inputs {
+    invariant game.wins_needed == 3
+    invariant max(game.wins.red, game.wins.blue) <= 3 and min(game.wins.red, game.wins.blue) < 3
+
+    if input is not :choose_length(_) { game.apply(input) }
+  }
+
+  champion = game.champion()
+  proof_only(
+    game.wins_needed == 3
+      and every side: Side { (champion == some(side)) == (game.wins.of(side) >= 3) }
   )
 }
