@@ -5,6 +5,7 @@ The ticket on choosing a match's length left these open. Each has the answer tha
 - **Who's champion if a match is shortened so far that both have enough wins?** The leader, whoever got there first. If they're level, as at 2–2 in a match to 1 or 2, nobody is, and the next win takes it (rule 1).
 - **May a digit change a headline that has only just appeared?** No, by rule 8. One that would make or unmake a champion is ignored for as long as Space is, and any other works at once. A champion who's made by a digit gets his own two seconds.
 - **May a match be settled by shortening it just after a dead heat?** Yes. Rule 5's "we fight again" is taken to be about a match that goes on. The new match's first bout has the whole 15 seconds. If they lengthen the old match instead, the dead heat is fought again as usual.
+- **Should a small screen name the champion in words?** It doesn't. A headline that doesn't fit is left out, as BLUE CHAMPION is below 64 columns or 18 rows. So if a match is shortened until both rows of marks are full, only lengthening it again shows who led.
 
 ## Rules that must always hold
 1. **Neither side is favoured.** Swapping sides gives the mirrored result, and it doesn't matter whose tap the terminal reports first within a tick.
