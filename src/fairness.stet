@@ -60,6 +60,8 @@ pub fn three_wins_take_a_match_unless_chosen(inputs: [Input]) -> ProofOnly<Bool>
   var game = Game.new()
   for input in inputs {
     invariant game.wins_needed == 3
+
+    // No bout starts once somebody has three wins, so the other never gets there.
     invariant max(game.wins.red, game.wins.blue) <= 3 and min(game.wins.red, game.wins.blue) < 3
 
     if input is not :choose_length(_) { game.apply(input) }
