@@ -47,17 +47,18 @@ A terminal without Kitty's keyboard protocol sends a few different keys as the s
 - **A key that arrives together with Esc** counts as that key with Alt. So on a slow terminal, a tap right behind Esc can cancel the pause.
 
 ## What's proved
-These hold unless a number overflows, which is checked at run time. They start from a key that has been read, and stop at the bout that's handed over to be drawn.
+These hold unless a number overflows, which is checked at run time. The game moves in ticks of 20 ms, and the times here are counted in those. Reading the keyboard, keeping to the real clock and drawing the screen are only tested.
 - **Sides.** Over any number of matches and changes of length, swapping the players' taps gives the mirrored bouts, replays, score and champion. It doesn't matter which of the two players' taps comes first within a tick.
-- **Keys.** During a bout, each key in the table, in either case, is a tap of that move for that player, and does nothing else. Apart from those and the terminal's Ctrl-C and Ctrl-Z, only Space, Esc and 1 to 5 touch the game. In a bout, Space and Esc only pause or resume it, and the digits do nothing. Q quits only from the title or a pause.
-- **Taps.** A tap starts its own wrestler's move or becomes his one waiting move, and doesn't touch the other wrestler. A waiting move is kept until it starts, he taps again or the bout ends. It starts at the very tick when he's free, and only once.
-- **Timing.** Every move has its whole windup, and leads to a whole recovery, or for a shove that's stopped, a rebound or a stumble that's at least as long. No tap or clash shortens or lengthens any of those. A shove's windup is the longer one just when he's winded, and that's settled when it starts.
-- **Blows.** Nobody is jolted except at the tick when a shove or a pull completes its windup. Only a brace or a sidestep that's up at that tick stops a shove, and only a sidestep stops a pull. Otherwise a man in reach is driven back or dragged forward, and so one who's recovering always is. Stopping a shove uses the defence up, and a man who sidesteps one is neither driven back nor tipped by it. Two men chest to chest are in reach, and a man out of reach isn't touched. How hard a blow is, how a man's drag forward turns into ground, and what two blows at the same tick do, are only tested.
-- **The closing.** Every bout starts with the whole ring, and the straw keeps to the times above, whatever is tapped. It starts early just after a dead heat in the same match, and stands still in a pause and from the verdict on. No fight lasts longer than 24.1 seconds' worth of ticks, or 14.1 if it's fought again. The straw doesn't move or tip two men who stand still, chest to chest.
-- **The straw.** A man is out just when blows, his own moves or the closing ring leave his middle past where the straw now is, or no ring is left. Parting two bodies never puts a man out, and never saves one who's out. If the blows so far would leave him inside the straw, it doesn't use up the ground that he needs to stop in. Once the ring is closing, a man who gives ground is left 250 mm more than that behind him, and those 250 mm aren't room. Two men who overlap are parted if either has 20 cm of room, unless one is stumbling.
-- **The verdict.** Every bout starts even, and ends at the first tick when somebody is out or down, and in no other way short of quitting. If only one is, the other gets one win. If both are, nobody scores. Nothing else changes the score until a match has been won. A player is champion just when he has the wins that are needed and more than the other, and the next bout then starts a new match.
-- **The length.** On the title and score screens, unless they're paused, each of 1 to 5 sets that length, unless it would make or unmake a champion during one of the waits below. Otherwise it does nothing at all. It never changes the score or the bout, and nothing else changes the length. If none is ever chosen, the champion is the one player with three wins.
-- **The result.** During the fall, the score's first half second and a champion's first two seconds, a key can do nothing to the game but pause or resume it, or on the score screen choose a length that neither makes nor unmakes a champion. One who's made by a digit has his two seconds from then. Time in a pause doesn't count.
+- **Keys.** In a fight, each key in the table, small or capital, is a tap of that move for that player. In the crouch, in a pause or between bouts it does nothing. Apart from those and the terminal's Ctrl-C and Ctrl-Z, only Space, Esc and 1 to 5 touch the game. In a bout, Esc only pauses or resumes, Space only resumes, and the digits do nothing. Q quits only from the title or a pause. The rules below cover starting a bout and skipping a replay, but it's only tested that Space does those and nothing more.
+- **Taps.** A tap starts your move, or becomes your one waiting move if you're busy. It doesn't touch the other wrestler. A waiting move is kept until it starts, you tap again or the bout ends. It starts once, as soon as you're free.
+- **Timing.** Every move has its whole windup and its whole recovery, and no tap or clash makes either shorter or longer. A shove that's stopped has a rebound or a stumble in place of its recovery, and that's at least as long. A shove has the winded windup if you're winded when it starts, and the usual one if not. That those last 500 and 320 ms is only tested.
+- **Blows.** A shove or a pull strikes only at the tick when its windup ends, and nothing else jolts anybody. It doesn't touch a man who's out of reach, and two men chest to chest are in reach. Only a brace or a sidestep that's up at that tick stops a shove, and only a sidestep stops a pull. A blow that isn't stopped drives him back or drags him forward, and a man who's recovering can't stop one. Stopping a shove uses the defence up, and a man who sidesteps one is neither driven back nor tipped by it. How far a blow moves a man, and what two blows at the same tick do, are only tested.
+- **The closing.** Every bout starts with the whole ring, and the straw keeps to the times above, whatever is tapped. It starts after 5 seconds if the last bout of this match was a dead heat, and after 15 if not. It stands still in a pause and from the verdict on. No fight lasts longer than 24.1 seconds, or 14.1 if it's fought again. The straw doesn't move or tip two men who stand still, chest to chest.
+- **The straw.** You're out when blows, your own moves or the closing ring leave your middle past the straw, or when no ring is left, and in no other way.
+- **Making room.** Two men who overlap are moved apart if either has 20 cm of room behind him, unless one is stumbling. That never puts a man out, saves one who's out, or takes the ground that he needs to stop sliding in. Once the ring is closing, the 250 mm inside the straw doesn't count as room, and nobody is moved into it that way.
+- **The verdict.** Every bout starts even, and ends at the first tick when somebody is out or down, and in no other way short of quitting. If only one is, the other gets one win. If both are, nobody scores. Nothing else changes the score until a match has been won. The champion is the player who has the wins that are needed and more than the other, and the next bout then starts a new match.
+- **The length.** On the title and score screens, each of 1 to 5 sets that length. It's ignored in a pause, or if it would make or unmake a champion during one of the waits below. It never changes the score or the bout, and nothing else changes the length. If none is ever chosen, the champion is the one player with three wins.
+- **The result.** There's a wait during the fall, the score's first half second and a champion's first two seconds. Short of quitting, all that a key can do then is pause, resume, or on the score screen choose a length that neither makes nor unmakes a champion. A champion who's made by a digit has his two seconds from then. Time in a pause doesn't count.
 - **The replay.** It goes through the last ticks of this bout and no other, in order, up to the verdict. Neither watching nor skipping it changes the bout or the score.
 
 ## What's only tested
@@ -65,8 +66,8 @@ These hold unless a number overflows, which is checked at run time. They start f
 - That a shove goes by where the straw is at the tick when it lands.
 - That until the straw moves, a bout goes as it did before the ring could close. That's checked against a record of 600 random bouts.
 - What winds a man, for how long, and that the screen shows it.
-- That each key held down can be beaten by a player whose timing varies from tap to tap. That covers each answer in the table above, and keys that are tapped five or more times a second, in a first bout and in one that's fought again. A player who takes 200 ms can afford one late brace.
-- Turning the terminal's bytes into keys, including a tap while the other player floods the keyboard or holds Ctrl or Alt. That leaves out the garbled keys above.
+- That each key held down can be beaten by a player whose timing varies from tap to tap. That covers each answer in the table above, and keys that are tapped five or more times a second, in a first bout and in one that's fought again. A player who takes 200 ms can afford one late brace. The tests hold the key from the start of the bout. A key that's first held as the ring closes, or just before, can beat the table's answer (see REVIEWS.md).
+- Turning the terminal's bytes into keys, including a tap while the other player floods the keyboard or holds Ctrl or Alt. That leaves out the garbled keys above, and a few rarer ones in REVIEWS.md.
 - That the fall lasts 1.6 seconds, that Space works as soon as a wait is over, and that the prompt offers it just while it works.
 - That the marks, the headline, the prompt and "First to 3 (keys 1-5)" go by the length that's in force, and that from 40 columns up the marks and the lines of text don't cover each other.
 - That the game keeps to the clock, and comes back paused from Ctrl-Z.
