@@ -444,3 +444,31 @@ test "the score of a match to 5 fits on a small screen" {
   expect text.contains("First to 5 (keys 1-5)") and text.contains("Space: next bout   Esc: pause")
   expect text.contains(commentary.caption(screen.app.game, size.0))
 }
+
+fn Screen.wait_until(edit self, time: Duration) {
+  while @elapsed < time { @next_tick() }
+}
+
+test "a mashed Esc leaves the game paused until Space, and a tap then counts" {
+  (side, presses) = (each(Side.all), each(150, 151))
+  brace = "{keys.letter(side, :brace)}"
+  var screen = Screen.new()
+  screen.press(" ")
+  screen.wait(1600ms + 3s)
+
+  (start, before) = (screen.elapsed, screen.app.game.bout)
+  for at in 0..presses {
+    screen.wait_until(start + 1s * at / 30)
+    screen.app.press(:escape)
+    if at == presses / 2 { screen.press(brace) }
+    expect screen.app.game.is_paused and screen.app.game.bout == before
+  }
+
+  screen.wait(500ms)
+  screen.press(" ")
+  expect not screen.app.game.is_paused and screen.app.game.bout == before
+  screen.next_tick()
+  expect Side.all.all(player => screen.app.game.bout.wrestler(player).action.stance is :ready)
+  screen.press(brace)
+  expect screen.app.game.bout.wrestler(side).action.stance == :windup(:brace)
+}
