@@ -68,6 +68,10 @@ pub fn App.press(edit self, key: Key) {
     not @game.is_paused and @game.differs_only_in_pause(was)
   }
 
+  // No one key both starts and ends a pause, or mashing it would run the bout between dropped taps.
+  claim if was.is_paused and key is not :char(' ') { identical(@game, was) }
+  claim if not was.is_paused and key is not :escape { not @game.is_paused }
+
   // No key hurries the fall or the score.
   claim if was.has_unseen_result() {
     @game.differs_only_in_pause(was)

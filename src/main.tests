@@ -216,6 +216,33 @@ test "Esc pauses, with or without a key right behind it" {
   expect main() == 0 and last_screen().contains("Space: go on")
 }
 
+// How many Escs arrive in each read.
+type Burst = Size where 1 <= it <= 3
+type Bursts = List<Burst> where it.size <= 4
+
+test "however Esc is mashed around a tap, the bout doesn't go on without that tap" (
+  before: Bursts,
+  in_same_read: (Burst?, Burst?),
+  after: Bursts,
+) {
+  (tap, waiting) = each(
+    ("a", "charging   next brace"),
+    ("j", "next brace charging"),
+    ("\x1b[D", "next brace charging"),
+  )
+  esc = each("\x1b", "\x1b[27u")
+  read = esc.repeat(in_same_read.0 else 0) + tap + esc.repeat(in_same_read.1 else 0)
+
+  Terminal.rows = 4  // This leaves out the picture, which is slow to draw.
+  screen = screen_after(
+    before.map(count => esc.repeat(count)) + [read] + after.map(count => esc.repeat(count))
+  )
+
+  is_paused = screen.contains("Space: go on")
+  expect is_paused or screen.contains(waiting)
+  expect is_paused or (before.is_empty() and after.is_empty())
+}
+
 test "Ctrl-Z comes back paused, whatever was typed just before or after it" {
   run_as_written()
   Stdin.after(100ms, " ")
