@@ -9,7 +9,7 @@ The ticket on choosing a match's length left these open. Each has the answer tha
 
 ## Rules that must always hold
 1. **Neither side is favoured.** Swapping sides gives the mirrored result, and it doesn't matter whose tap the terminal reports first within a tick.
-2. **My friend's keys never swallow my taps,** however they mash or hold them, apart from the few keys that README.md says some terminals garble.
+2. **My friend's keys never swallow my taps,** however they mash or hold them, apart from the few keys that README.md says some terminals garble. Mashing or holding Esc never lets the bout go on while my taps are being dropped.
 3. **My latest tap goes next, and nothing piles up behind it.** When I stop tapping, I make at most one more move.
 4. **Every move has its whole windup and then a helpless recovery.** No tap cuts either short.
 5. **I lose a bout only by being out or falling, and always if I'm the first.** If we both go at once, nobody scores and we fight again.
@@ -46,6 +46,6 @@ The ticket on choosing a match's length left these open. Each has the answer tha
 - The replay is the last second and a half and the fall, at a third of the speed. The game then waits for Space.
 - A Space that's ignored isn't kept for later, and doesn't lengthen the wait. The prompt offers Space only while it works.
 - From 40 columns up, no line of text is cut off. The advice and the captions get shorter, and a prompt that doesn't fit between the scores goes under them.
-- Either player may pause at any time.
+- Either player may pause at any time. Esc does nothing in a pause, and only Space ends one.
 - Keys work in either case, and with Ctrl or Alt held. Ctrl-L also redraws the screen. Q quits only on the title screen or in a pause, since it's next to Red's keys.
 - If the terminal stalls, the game loses that time, apart from a tenth of a second. After Ctrl-Z it comes back paused, even if Space or Esc was read along with it.

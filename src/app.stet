@@ -59,10 +59,8 @@ pub fn App.press(edit self, key: Key) {
     @game.scene is :score and @game.age == 0
   }
 
-  // Esc only pauses or resumes, and in a bout or a pause, Space only resumes.
-  claim if key is :escape {
-    @game.is_paused != was.is_paused and @game.differs_only_in_pause(was)
-  }
+  // Esc only pauses, and in a bout or a pause, Space only resumes.
+  claim if key is :escape { @game.is_paused and @game.differs_only_in_pause(was) }
 
   claim if key is :char(' ') and (was.is_paused or was.scene is :crouch | :fight) {
     not @game.is_paused and @game.differs_only_in_pause(was)
@@ -94,7 +92,7 @@ pub fn App.press(edit self, key: Key) {
 
   match key {
     :char(' ') => @game.proceed()
-    :escape => @game.toggle_pause()
+    :escape => @game.pause()
     // Q is next to Red's keys, so it mustn't work while anybody could be mashing them.
     :char('q' | 'Q') => if @game.is_paused or @game.scene is :title { @has_quit = true }
     _ if keys.length_for(key) is some(length) => @game.choose_length(length)
@@ -105,7 +103,7 @@ pub fn App.press(edit self, key: Key) {
 pub fn App.pause(edit self) {
   claim @game.is_paused and @game.differs_only_in_pause(old @game)
 
-  if not @game.is_paused { @game.toggle_pause() }
+  @game.pause()
 }
 
 pub fn App.frame(self, size: (Int, Int), palette: ColorSupport) -> Frame {

@@ -182,7 +182,7 @@ test "the top line offers Space exactly while it does something" (seed: u64) {
     expect prompt(state).contains("Space") == works
 
     has_seen_champion = has_seen_champion or state.champion() is not none
-    if rng.below(200) == 0 { state.toggle_pause() }
+    if rng.below(200) == 0 { state.pause() }
     if rng.below(40) == 0 { state.proceed() }
     state.tap(:red, :shove)
     state.tick()

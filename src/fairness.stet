@@ -3,14 +3,14 @@
 part of game
 
 // Everything that can happen to a game.
-pub type Input = tap(Side, Move) | tick | proceed | toggle_pause | choose_length(Length)
+pub type Input = tap(Side, Move) | tick | proceed | pause | choose_length(Length)
 
 fn Game.apply(edit self, input: Input) {
   match input {
     :tap(side, move) => @tap(side, move)
     :tick => @tick()
     :proceed => @proceed()
-    :toggle_pause => @toggle_pause()
+    :pause => @pause()
     :choose_length(length) => @choose_length(length)
   }
 }

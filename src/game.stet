@@ -163,10 +163,10 @@ pub fn Game.tap(edit self, side: Side, move: Move) {
   if @scene is :fight and not @is_paused { @bout = @bout.tapped(side, move) }
 }
 
-pub fn Game.toggle_pause(edit self) {
-  claim identical(self, Game { ..old self, is_paused: not old @is_paused })
+pub fn Game.pause(edit self) {
+  claim identical(self, Game { ..old self, is_paused: true })
 
-  @is_paused = not @is_paused
+  @is_paused = true
 }
 
 // Whether `proceed` would do anything.
@@ -207,9 +207,14 @@ pub fn Game.proceed(edit self) {
   }
 
   if not @can_proceed() { return }
-  if @is_paused { return @toggle_pause() }
 
-  if @scene is :replay { @enter(:score) } else { @start_bout() }
+  if @is_paused {
+    @is_paused = false
+  } else if @scene is :replay {
+    @enter(:score)
+  } else {
+    @start_bout()
+  }
 }
 
 fn Game.start_bout(edit self) {

@@ -78,7 +78,7 @@ test "taps before the charge and during a pause are dropped" {
   game.proceed()
   game.tap(:red, :shove)
   game.wait_for(:fight)
-  game.toggle_pause()
+  game.pause()
   game.tap(:blue, :shove)
   game.tick()
   game.proceed()

@@ -130,7 +130,7 @@ test "from 40 columns up, no words are cut off and the lists of keys don't touch
   }
 
   expect seen.has("Blue is caught by the closing ring.")
-  state.toggle_pause()
+  state.pause()
   for columns in 40..=90 { expect_whole_words(state, columns) }
 }
 
