@@ -472,3 +472,49 @@ test "a mashed Esc leaves the game paused until Space, and a tap then counts" {
   screen.press(brace)
   expect screen.app.game.bout.wrestler(side).action.stance == :windup(:brace)
 }
+
+fn Screen.text(self, size: (Int, Int)) -> Text { @app.frame(size, :no_color).text() }
+
+test "the smallest screen says who won the bout, or who's champion once the match is shortened" {
+  (leader, other) = each((Side.red, Side.blue), (:blue, :red))
+  won = "{other.title.upper_ascii()} WINS"
+  var screen = Screen.new()
+  screen.win(leader, 2)
+  screen.win(other)
+  for (key, headline, his, others, prompt) in [
+    ("3", won, "●●○", "●○○", "next bout"),
+    ("1", "{leader.title.upper_ascii()} CHAMPION", "●", "●", "new match"),
+    ("3", won, "●●○", "●○○", "next bout"),
+  ] {
+    screen.press(key)
+    expect screen.text((40, 16)).contains(headline)
+    screen.wait(3s)
+
+    text = screen.text((40, 16))
+    expect text.contains(headline) and screen.shows_marks(leader, his, others, (40, 16))
+    expect text.contains("Space: {prompt}   Esc: pause")
+      and text.contains("First to {key} (keys 1-5)")
+    expect text.contains("{leader.title} takes a shove and")
+    expect text.contains(commentary.caption(screen.app.game, 40))
+    expect text.contains("W sh S pu A br D si  L si J br K pu I sh")
+  }
+}
+
+test "the smallest screen has the headlines of the title, a pause and a dead heat" {
+  var screen = Screen.new()
+  expect screen.text((40, 16)).contains("SUMO FOR TWO")
+  screen.press(" ")
+  screen.wait(40s)
+  expect screen.text((40, 16)).contains("DEAD HEAT")
+  screen.app.press(:escape)
+  expect screen.text((40, 16)).contains("PAUSED")
+}
+
+test "Blue's longer headlines are in plain text where only Red's large letters fit" {
+  (bouts, size, word) = each((3, (60, 20), "CHAMPION"), (1, (41, 30), "WINS"))
+  side = each(Side.all)
+  var screen = Screen.new()
+  screen.win(side, bouts)
+  expect screen.announces(side, word) and not screen.shows(word)
+  expect screen.text(size).contains("{side.title.upper_ascii()} {word}") == (side is :blue)
+}
