@@ -1,11 +1,7 @@
 # Notes
 
 ## Open questions
-The ticket on choosing a match's length left these open. Each has the answer that the game gives today.
-- **Who's champion if a match is shortened so far that both have enough wins?** The leader, whoever got there first. If they're level, as at 2–2 in a match to 1 or 2, nobody is, and the next win takes it (rule 1).
-- **May a digit change a headline that has only just appeared?** No, by rule 8. One that would make or unmake a champion is ignored for as long as Space is, and any other works at once. A champion who's made by a digit gets his own two seconds.
-- **May a match be settled by shortening it just after a dead heat?** Yes. Rule 5's "we fight again" is taken to be about a match that goes on. The new match's first bout has the whole 15 seconds. If they lengthen the old match instead, the dead heat is fought again as usual.
-- **Should a small screen name the champion in words?** It doesn't. A headline that doesn't fit is left out, as BLUE CHAMPION is below 64 columns or 18 rows. So if a match is shortened until both rows of marks are full, only lengthening it again shows who led.
+None.
 
 ## Rules that must always hold
 1. **Neither side is favoured.** Swapping sides gives the mirrored result, and it doesn't matter whose tap the terminal reports first within a tick.
@@ -23,9 +19,11 @@ The ticket on choosing a match's length left these open. Each has the answer tha
 13. **Choosing a length never gives either of us a win, or takes one away.**
 14. **The length that the screen shows is the one that we're playing to.**
 15. **If nobody presses a digit, every match is first to three,** and goes as if there were no choice.
+16. **From 40 by 16 up, a score screen that isn't paused names the champion** whenever there is one.
 
 ## Other rules
 - On the title and score screens, the keys 1 to 5 set how many wins take the match. It's 3 at the start, and a choice lasts through later matches. Anywhere else, or in a pause, they do nothing. A digit that's ignored isn't kept for later.
+- A match may be settled by shortening it just after a dead heat, since rule 5's "we fight again" is about a match that goes on. The new match's first bout has the whole 15 seconds. If they lengthen the old match instead, the dead heat is fought again as usual.
 - Wins that a shortened match has no marks for still count, and show again if it's lengthened.
 - "First to 3 (keys 1-5)" is under the caption, where the meters are in a fight. It stays up if the title or the score is paused.
 - The opening charge is automatic and even. Taps during the crouch or a pause are dropped, and one during the charge is the first move after it.
@@ -46,6 +44,7 @@ The ticket on choosing a match's length left these open. Each has the answer tha
 - The replay is the last second and a half and the fall, at a third of the speed. The game then waits for Space.
 - A Space that's ignored isn't kept for later, and doesn't lengthen the wait. The prompt offers Space only while it works.
 - From 40 columns up, no line of text is cut off. The advice and the captions get shorter, and a prompt that doesn't fit between the scores goes under them.
+- A headline whose large letters don't fit is in plain text of the same color, on the picture's bottom row. From 40 by 16 up, it covers no marks or other text.
 - Either player may pause at any time. Esc does nothing in a pause, and only Space ends one.
 - Keys work in either case, and with Ctrl or Alt held. Ctrl-L also redraws the screen. Q quits only on the title screen or in a pause, since it's next to Red's keys.
 - If the terminal stalls, the game loses that time, apart from a tenth of a second. After Ctrl-Z it comes back paused, even if Space or Esc was read along with it.

@@ -5,7 +5,7 @@ Quick sumo bouts for two friends at one keyboard. Go over the straw, fall or get
     stet build
     tmp/main
 
-The ring fills the terminal, and looks best at 80 by 24 or larger, with 256 colors. Its text needs 40 columns.
+The ring fills the terminal, and looks best at 80 by 24 or larger, with 256 colors. Its text needs 40 by 16, and a headline that has no room for large letters is in plain text.
 
 | Move | Red | Blue | What it's for |
 |-|-|-|-|
@@ -32,7 +32,7 @@ So holding a key loses to a friend who taps once for each windup, 200 to 340 ms 
 ## The length of a match
 On the title and score screens, either player can press **1 to 5** to set how many wins take the match. It's 3 at the start, and a choice lasts through later matches. Each player has a mark for each win that's needed. The keys do nothing anywhere else, or in a pause.
 
-The score stands, so shortening a match can settle it, and lengthening one that's been won carries it on. If you both have enough wins, the leader is champion, and if you're level, the next win takes it. A digit that would make or unmake a champion is ignored for as long as Space is, and a champion who's made by one gets his own two seconds.
+The score stands, so shortening a match can settle it, and lengthening one that's been won carries it on. If you both have enough wins, the leader is champion, whoever got there first, and if you're level, the next win takes it. A digit that would make or unmake a champion is ignored for as long as Space is, and any other works at once. A champion who's made by one gets his own two seconds.
 
 ## The closing ring
 After 15 seconds of fighting, **the ring closes in.** The line under it counts down the last three. The straw then comes in from 2,275 mm at 250 mm a second on both sides, and leaves dark ground behind it. It never pushes you, but you're out once it has passed your middle, so the man who's further from the centre has to attack. Nothing is left at 24.1 seconds, so every bout is over by then.
@@ -70,6 +70,7 @@ These hold unless a number overflows, which is checked at run time. The game mov
 - Turning the terminal's bytes into keys, including a tap while the other player floods the keyboard or holds Ctrl or Alt, and that mashing Esc around a tap either leaves the game paused or lets the tap count. That leaves out the garbled keys above, and a few rarer ones in REVIEWS.md.
 - That the fall lasts 1.6 seconds, that Space works as soon as a wait is over, and that the prompt offers it just while it works.
 - That the marks, the headline, the prompt and "First to 3 (keys 1-5)" go by the length that's in force, and that from 40 columns up the marks and the lines of text don't cover each other.
+- That from 40 by 16 up, every headline is on the screen in its color, and covers no marks or other text.
 - That the game keeps to the clock, and comes back paused from Ctrl-Z.
 - That the replay is long enough to have the deciding blow, if there was one, and ends with the fall.
 - The picture, the meters and the captions, and that they show the replay as it was seen. That includes that the straw is drawn where it is, the countdown, and that the text fits in 40 columns.

@@ -11,7 +11,7 @@ const short_advice = "Shove beats pull beats brace beats shove"
 
 const countdown_seconds = 3
 
-// The large letters in front of the ring, and whose win they announce, if anyone's.
+// The announcement in front of the ring, and whose win it announces, if anyone's.
 pub fn headline(state: Game) -> (Text, Side?)? {
   if state.is_paused { return ("PAUSED", none) }
 

@@ -54,6 +54,8 @@ pub type Picture {
   // The middle of the ring, in pixels from the top left.
   origin: Point,
   pixels: List<Ink>,
+  // An announcement whose large letters don't fit, to be shown as text.
+  label: (Text, Ink)? = none,
 }
 
 pub fn Picture.new(columns: Size, rows: Size) -> Picture {
@@ -118,11 +120,14 @@ pub fn is_in_oval(point: Point, radii: Point) -> Bool {
   radii.x > 0.0 and vec2(point.x / radii.x, point.y / radii.y).length_squared() <= 1.0
 }
 
-// Writes large capitals across the bottom, on a dark plate. They're left out if they don't fit.
+// Writes large capitals across the bottom, on a dark plate. If they don't fit, it's plain text.
 pub fn Picture.announce(edit self, text: Str, ink: Ink) {
   rows = lettering.rows(text)
   zoom = min(max(@height / 48, 1), @width / rows[0].size)
-  if rows.size * zoom * 4 > @height { return }
+  if zoom == 0 or rows.size * zoom * 4 > @height {
+    @label = (" {text} ", ink)
+    return
+  }
 
   left = (@width - rows[0].size * zoom) / 2
   top = @height - rows.size * zoom
@@ -145,6 +150,12 @@ pub fn Picture.show(self, edit frame: Frame, top: Int, palette: ColorSupport) {
       (glyph, style) = cell(@pixels[at], @pixels[at + @width], palette)
       frame.put(column, top + row, glyph, style)
     }
+  }
+
+  if @label is some((text, ink)) and text.size <= @width and @height > 0 {
+    // It's colored as the top of a large letter is, on the plate.
+    (_, style) = cell(ink, :plate, palette)
+    frame.put((@width - text.size) / 2, top + @height / 2 - 1, text, style)
   }
 }
 
