@@ -509,3 +509,41 @@ test "two men who have no room stay overlapped" {
   bout = closing_on(:red, -200, -200, radius: each(455, 230)).after(5)
   expect bout.verdict() is none and bout.red == standing(-200) and bout.blue == bout.red
 }
+
+// README.md's answers to a held key. The first windup is answered, and then one in every `period`.
+table Advice  | held: Move | answer: Move | period: Int {
+  block_shove | :shove     | :brace       | 1
+  dodge_shove | :shove     | :sidestep    | 1
+  to_pull     | :pull      | :shove       | 1
+  to_brace    | :brace     | :pull        | 1
+  to_sidestep | :sidestep  | :pull        | 1
+}
+
+// One player holds a key from `start` on, and the other follows the advice at an ordinary pace.
+fn Advice.wins(
+  self,
+  start: Bout,
+  holder: Side,
+  edit rng: random.Rng,
+  per_second: Int = 25,
+) -> Bool {
+  var windups = 0
+  verdict = fight_held_key(holder, @held, @answer, () => {
+    is_answered = windups % @period == 0
+    windups += 1
+    if is_answered { 10 + rng.below(8) } else { none }
+  }, per_second, start)
+
+  verdict == :won(holder.other())
+}
+
+test "the answer to a held sidestep wins late in a bout too" {
+  holder = each(Side.all)
+  start = each(
+    [2s, 13.5s, 14s, 16s, 18s].map(time => Bout {}.at(time))
+      + [2s, 4s, 6s, 8s].map(time => refought.at(time))
+  )
+
+  var rng = random.new(1)
+  for _ in 0..50 { expect Advice.to_sidestep.wins(start, holder, edit rng) }
+}
