@@ -547,3 +547,30 @@ test "the answer to a held sidestep wins late in a bout too" {
   var rng = random.new(1)
   for _ in 0..50 { expect Advice.to_sidestep.wins(start, holder, edit rng) }
 }
+
+test "each answer beats a key that's first held at any tick up to 18 seconds, or 8 if fought again" {
+  set_time_limit(120s)
+  advice = each(Advice.all)
+  (opening, limit) = each((Bout {}, 18s), (refought, 8s))
+  var start = opening, rng = random.new(1), lost_from = List<Duration>()
+  while start.clock() <= limit {
+    if not advice.wins(start, Side.all[rng.below(2)], edit rng) { lost_from.push(start.clock()) }
+    start = start.stepped()
+  }
+
+  expect lost_from == []
+}
+
+type TicksEarly = Int where 0 <= it <= 400
+
+test "each answer wins near that limit, however fast the key repeats and the answers come" (
+  early: TicksEarly,
+  holder: Side,
+  per_second: TapsPerSecond,
+  seed: u64,
+) {
+  var rng = random.new(seed)
+  for start in [Bout {}.at(18s - 20ms * early), refought.at(8s - 20ms * early)] {
+    for advice in Advice.all { expect advice.wins(start, holder, edit rng, per_second) }
+  }
+}
