@@ -10,7 +10,7 @@ None.
 4. **Every move has its whole windup and then a helpless recovery.** No tap cuts either short.
 5. **I lose a bout only by being out or falling, and always if I'm the first.** If we both go at once, nobody scores and we fight again.
 6. **The replay shows what really happened,** and changes nothing.
-7. **Holding or mashing one key never beats a friend who answers it well** at an ordinary pace, which is 200 to 340 ms after each windup starts. That goes for a bout that's fought again too.
+7. **Holding or mashing one key never beats a friend who answers it well** at an ordinary pace, which is 200 to 340 ms after each windup starts. That goes for a key that's first held from an even position at any time up to 18 seconds, or 8 in a bout that's fought again. After that, a sudden attack may win.
 8. **No key wipes a result before it's seen.** The fall has its whole 1.6 seconds, the score half a second, and a champion two seconds.
 9. **I go out only because of a blow, my own move or the closing ring,** and never just to make room.
 10. **Whatever we tap, a bout has its verdict within 24.1 seconds of fighting,** or 14.1 if it's being fought again.

@@ -20,14 +20,16 @@ Only taps are needed: the wrestlers charge and close in by themselves. Watch the
 
 A shove leaves you **winded** for 1.2 seconds, and the screen says so by your balance meter, as WINDED ×1, or W×1 where it's narrow. A shove that you start while you're winded has a windup of 500 ms in place of 320 ms, and winds you again. The mark counts the shoves that you string together like that, and the more there are, the further a sidestep sends you.
 
-So holding a key loses to a friend who taps once for each windup, 200 to 340 ms after it starts:
+So a key that's first held from an even position, at any time up to 18 seconds into a bout, or 8 in one that's fought again, loses to a friend who answers as below. He taps once for each windup that he answers, 200 to 340 ms after it starts.
 
 | He holds | Answer with |
 |-|-|
 | Shove | Braces, or sidesteps |
 | Pull | Shoves |
 | Brace | Pulls |
-| Sidestep | Pulls. With no room behind you, shove at every second windup instead. |
+| Sidestep | A shove at his first windup, and at every second one after it |
+
+Any later, the ring is so small that a sudden attack can win, however well it's answered.
 
 ## The length of a match
 On the title and score screens, either player can press **1 to 5** to set how many wins take the match. It's 3 at the start, and a choice lasts through later matches. Each player has a mark for each win that's needed. The keys do nothing anywhere else, or in a pause.
@@ -66,7 +68,7 @@ These hold unless a number overflows, which is checked at run time. The game mov
 - That a shove goes by where the straw is at the tick when it lands.
 - That until the straw moves, a bout goes as it did before the ring could close. That's checked against a record of 600 random bouts.
 - What winds a man, for how long, and that the screen shows it.
-- That each key held down can be beaten by a player whose timing varies from tap to tap. That covers each answer in the table above, and keys that are tapped five or more times a second, in a first bout and in one that's fought again. A player who takes 200 ms can afford one late brace. The tests hold the key from the start of the bout. A key that's first held as the ring closes, or just before, can beat the table's answer (see REVIEWS.md).
+- That each key held down can be beaten by a player whose timing varies from tap to tap. That covers each answer in the table above, and keys that are tapped five or more times a second, in a first bout and in one that's fought again. A player who takes 200 ms can afford one late brace. The tests start the hold at every tick up to the table's limit, with neither player having tapped before, and try a sample of the answers' timings.
 - Turning the terminal's bytes into keys, including a tap while the other player floods the keyboard or holds Ctrl or Alt, and that mashing Esc around a tap either leaves the game paused or lets the tap count. That leaves out the garbled keys above, and a few rarer ones in REVIEWS.md.
 - That the fall lasts 1.6 seconds, that Space works as soon as a wait is over, and that the prompt offers it just while it works.
 - That the marks, the headline, the prompt and "First to 3 (keys 1-5)" go by the length that's in force, and that from 40 columns up the marks and the lines of text don't cover each other.

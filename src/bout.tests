@@ -229,7 +229,8 @@ fn fight_held_key(
   bout.verdict()
 }
 
-// What beats each held key, and how many ticks into its windup the tap may come.
+// What beats a key that's held from the charge, and how many ticks into its windup the tap may
+// come.
 table Counter | held: Move | answer: Move | quickest: Int | slowest: Int {
   block_shove | :shove     | :brace       | 0             | 18
   dodge_shove | :shove     | :sidestep    | 6             | 18
@@ -516,7 +517,7 @@ table Advice  | held: Move | answer: Move | period: Int {
   dodge_shove | :shove     | :sidestep    | 1
   to_pull     | :pull      | :shove       | 1
   to_brace    | :brace     | :pull        | 1
-  to_sidestep | :sidestep  | :pull        | 1
+  to_sidestep | :sidestep  | :shove       | 2
 }
 
 // One player holds a key from `start` on, and the other follows the advice at an ordinary pace.
@@ -573,4 +574,9 @@ test "each answer wins near that limit, however fast the key repeats and the ans
   for start in [Bout {}.at(18s - 20ms * early), refought.at(8s - 20ms * early)] {
     for advice in Advice.all { expect advice.wins(start, holder, edit rng, per_second) }
   }
+}
+
+test "a shove that's first held at 20 seconds beats a man who does nothing" {
+  holder = each(Side.all)
+  expect fight_held_key(holder, :shove, :brace, () => none, start: Bout {}.at(20s)) == :won(holder)
 }
