@@ -608,3 +608,45 @@ test "no headline is lost at the sizes where its large letters stop fitting" {
     }
   }
 }
+
+// The second bout, which this player lost the first of. His friend pauses while he's mashing, and
+// he slips onto Q 200 ms later.
+fn after_slip_onto_q(side: Side) -> Screen {
+  var screen = Screen.new()
+  screen.win(side.other())
+  screen.press(" ")
+  screen.wait(2500ms)
+
+  shove = Key.char(keys.letter(side, :shove))
+  for key in [shove, shove, :escape, shove, :char('q')] {
+    screen.wait(100ms)
+    screen.app.press(key)
+  }
+
+  screen
+}
+
+test "a slip onto Q just after a pause does nothing, then or later" {
+  side = each(Side.all)
+  var screen = after_slip_onto_q(side)
+  expect not screen.app.has_quit and screen.app.game.is_paused
+  expect screen.shows_marks(side, "○○○", "●○○")
+  expect screen.shows("Space: go on") and not screen.shows("Q: quit")
+  screen.wait(2s)
+  expect not screen.app.has_quit and screen.shows("Space: go on   Q: quit")
+  screen.press("q")
+  expect screen.app.has_quit
+}
+
+test "each pause has its own second before Q works" {
+  var screen = after_slip_onto_q(each(Side.all))
+  screen.wait(2s)
+  screen.press(" ")
+  screen.app.press(:escape)
+  screen.wait_until(screen.elapsed + 980ms)
+  screen.press("q")
+  expect not screen.app.has_quit and not screen.shows("Q: quit")
+  screen.next_tick()
+  screen.press("q")
+  expect screen.app.has_quit
+}

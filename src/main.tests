@@ -216,6 +216,30 @@ test "Esc pauses, with or without a key right behind it" {
   expect main() == 0 and last_screen().contains("Space: go on")
 }
 
+test "mashing Esc doesn't make Q wait any longer" {
+  run_as_written()
+  Stdin.after(100ms, " ")
+  for at in 0..16 { Stdin.after(3s + 125ms * at, "\x1b") }
+  Stdin.after(5375ms, "q")
+  Stdin.after(6s, "\x03")
+  expect main() == 0
+}
+
+test "just after Esc, Q quits from the title, and only Ctrl-C from a fight" {
+  run_as_written()
+  (start, key, exit_code, prompt) = each(
+    ("x", "q", 0, "Space: go on   Q: quit"),
+    (" ", "\x03", 130, "Space: go on"),
+    (" ", "q", 130, "Esc: pause"),
+  )
+  Stdin.after(100ms, start)
+  Stdin.after(3s, "\x1b")
+  Stdin.after(3200ms, key)
+  Stdin.after(4500ms, " ")
+  Stdin.after(5s, "\x03")
+  expect main() == exit_code and last_screen().contains(prompt)
+}
+
 // How many Escs arrive in each read.
 type Burst = Size where 1 <= it <= 3
 type Bursts = List<Burst> where it.size <= 4
