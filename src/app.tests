@@ -1,4 +1,5 @@
 // These tests run the game with no terminal.
+import random
 import ./commentary
 import ./lettering
 import ./picture { Ink }
@@ -649,4 +650,41 @@ test "each pause has its own second before Q works" {
   screen.next_tick()
   screen.press("q")
   expect screen.app.has_quit
+}
+
+// Plays for a minute. Red holds W, and now and then somebody presses Esc, Space or a digit. `check`
+// gets the game at every tick, and how long it has been paused, if it is.
+fn play_at_random(seed: u64, check: fn(App, Duration?)) {
+  var rng = random.new(seed), screen = Screen.new(), paused_at: Duration? = none
+  while screen.elapsed < 1m {
+    screen.press("w")
+    if rng.below(60) == 0 { screen.press("{1 + rng.below(5)}") }
+    if rng.below(60) == 0 {
+      screen.press(" ")
+      paused_at = none
+    }
+
+    if rng.below(100) == 0 {
+      screen.app.press(:escape)
+      paused_at = paused_at else screen.elapsed
+    }
+
+    check(screen.app, paused_at.map(start => screen.elapsed - start))
+    screen.next_tick()
+  }
+}
+
+fn App.after(self, typed: Char) -> App {
+  var app = copy self
+  app.press(:char(typed))
+  app
+}
+
+test "Q quits just from the title or a second into a pause, and otherwise leaves no trace" (
+  seed: u64,
+) {
+  play_at_random(seed, (app, paused_for) => {
+    is_due = app.game.scene is :title or (paused_for is some(time) and time >= 1s)
+    expect if is_due { app.after('q').has_quit } else { app.after('q') == app }
+  })
 }
