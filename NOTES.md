@@ -1,7 +1,8 @@
 # Notes
 
 ## Open questions
-None.
+Each has the answer that the game gives today.
+- **Does time away after Ctrl-Z count toward the second that Q waits?** No, apart from a tenth of a second, as with the game's other waits. So Q does nothing just after `fg`, unless the game had already been paused for that long.
 
 ## Rules that must always hold
 1. **Neither side is favoured.** Swapping sides gives the mirrored result, and it doesn't matter whose tap the terminal reports first within a tick.
@@ -46,5 +47,6 @@ None.
 - From 40 columns up, no line of text is cut off. The advice and the captions get shorter, and a prompt that doesn't fit between the scores goes under them.
 - A headline whose large letters don't fit is in plain text of the same color, on the picture's bottom row. From 40 by 16 up, it covers no marks or other text.
 - Either player may pause at any time. Esc does nothing in a pause, and only Space ends one.
-- Keys work in either case, and with Ctrl or Alt held. Ctrl-L also redraws the screen. Q quits only on the title screen or in a pause, since it's next to Red's keys.
+- Keys work in either case, and with Ctrl or Alt held. Ctrl-L also redraws the screen.
+- Q quits at once on the title, paused or not. Anywhere else it quits only from a pause that has lasted a second, since it's next to Red's keys. An early Q isn't kept for later, and no key lengthens the wait.
 - If the terminal stalls, the game loses that time, apart from a tenth of a second. After Ctrl-Z it comes back paused, even if Space or Esc was read along with it.

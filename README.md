@@ -14,7 +14,7 @@ The ring fills the terminal, and looks best at 80 by 24 or larger, with 256 colo
 | Brace | A | J or ← | Bounces a shove off you. |
 | Sidestep | D | L or → | Sends a shover stumbling past, and a hard shover a long way. It's slow to recover from. |
 
-Space starts a bout or skips a replay. So that a result gets seen, it does nothing during the fall, or for the first half second of the score, or the first two seconds if there's a champion. Time in a pause doesn't count toward those, and Space always ends a pause. Esc pauses, and does nothing in a pause. Q then quits. Ctrl-C quits at any time.
+Space starts a bout or skips a replay. So that a result gets seen, it does nothing during the fall, or for the first half second of the score, or the first two seconds if there's a champion. Time in a pause doesn't count toward those, and Space always ends a pause. Esc pauses, and does nothing in a pause. Q quits from the title at once, or from a pause that has lasted a second, so that a slip of Red's hand doesn't throw the match away. Ctrl-C quits at any time.
 
 Only taps are needed: the wrestlers charge and close in by themselves. Watch the arm, which turns yellow before a shove and green before a pull. A tap at any point in a move goes next. Stand still to get your balance back.
 
@@ -51,7 +51,7 @@ A terminal without Kitty's keyboard protocol sends a few different keys as the s
 ## What's proved
 These hold unless a number overflows, which is checked at run time. The game moves in ticks of 20 ms, and the times here are counted in those. Reading the keyboard, keeping to the real clock and drawing the screen are only tested.
 - **Sides.** Over any number of matches and changes of length, swapping the players' taps gives the mirrored bouts, replays, score and champion. It doesn't matter which of the two players' taps comes first within a tick.
-- **Keys.** In a fight, each key in the table, small or capital, is a tap of that move for that player. In the crouch, in a pause or between bouts it does nothing. Apart from those and the terminal's Ctrl-C and Ctrl-Z, only Space, Esc and 1 to 5 touch the game. Esc only pauses, and no key but Space changes a paused game. In a bout, Space only resumes, and the digits do nothing. Q quits only from the title or a pause. The rules below cover starting a bout and skipping a replay, but it's only tested that Space does those and nothing more.
+- **Keys.** In a fight, each key in the table, small or capital, is a tap of that move for that player. In the crouch, in a pause or between bouts it does nothing. Apart from those and the terminal's Ctrl-C and Ctrl-Z, only Space, Esc and 1 to 5 touch the game. Esc only pauses, and no key but Space changes a paused game. In a bout, Space only resumes, and the digits do nothing. Q quits just from the title, or from a pause that has lasted a second. Each pause has its own second, no key makes that longer or shorter, and an early Q isn't kept. The rules below cover starting a bout and skipping a replay, but it's only tested that Space does those and nothing more.
 - **Taps.** A tap starts your move, or becomes your one waiting move if you're busy. It doesn't touch the other wrestler. A waiting move is kept until it starts, you tap again or the bout ends. It starts once, as soon as you're free.
 - **Timing.** Every move has its whole windup and its whole recovery, and no tap or clash makes either shorter or longer. A shove that's stopped has a rebound or a stumble in place of its recovery, and that's at least as long. A shove has the winded windup if you're winded when it starts, and the usual one if not. That those last 500 and 320 ms is only tested.
 - **Blows.** A shove or a pull strikes only at the tick when its windup ends, and nothing else jolts anybody. It doesn't touch a man who's out of reach, and two men chest to chest are in reach. Only a brace or a sidestep that's up at that tick stops a shove, and only a sidestep stops a pull. A blow that isn't stopped drives him back or drags him forward, and a man who's recovering can't stop one. Stopping a shove uses the defence up, and a man who sidesteps one is neither driven back nor tipped by it. How far a blow moves a man, and what two blows at the same tick do, are only tested.

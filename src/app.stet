@@ -87,14 +87,14 @@ pub fn App.press(edit self, key: Key) {
 
   claim @ticks == old @ticks
 
-  claim @has_quit
-    == (old @has_quit or (key is :char('q' | 'Q') and (was.is_paused or was.scene is :title)))
+  // Q quits from the title, or once a pause has lasted a second.
+  spec is_safe_to_quit = was.scene is :title or (was.is_paused and tick * was.pause_age >= 1s)
+  claim @has_quit == (old @has_quit or (key is :char('q' | 'Q') and is_safe_to_quit))
 
   match key {
     :char(' ') => @game.proceed()
     :escape => @game.pause()
-    // Q is next to Red's keys, so it mustn't work while anybody could be mashing them.
-    :char('q' | 'Q') => if @game.is_paused or @game.scene is :title { @has_quit = true }
+    :char('q' | 'Q') => if @game.can_quit() { @has_quit = true }
     _ if keys.length_for(key) is some(length) => @game.choose_length(length)
     else => if keys.tap_for(key) is some(tap) { @game.tap(tap.side, tap.move) }
   }

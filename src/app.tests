@@ -76,6 +76,7 @@ test "a stray Q doesn't end a bout, but it quits from a pause" {
   screen.press("q")
   expect not screen.app.has_quit
   screen.app.press(:escape)
+  screen.wait(1s)
   screen.press("q")
   expect screen.app.has_quit
 }

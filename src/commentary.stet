@@ -53,7 +53,9 @@ pub fn match_length(state: Game) -> Text {
 
 // What Space would do, or what else is going on.
 pub fn prompt(state: Game) -> Str {
-  if state.is_paused { return "Space: go on   Q: quit" }
+  if state.is_paused {
+    return if state.can_quit() { "Space: go on   Q: quit" } else { "Space: go on" }
+  }
 
   match state.scene {
     :title => "Space: start   Q: quit"

@@ -23,6 +23,7 @@ spec fn are_mirror_images(one: Game, other: Game) -> Bool {
   other.scene == one.scene
     and other.age == one.age
     and other.is_paused == one.is_paused
+    and other.pause_age == one.pause_age
     and other.wins == Wins { red: one.wins.blue, blue: one.wins.red }
     and other.wins_needed == one.wins_needed
     and other.bout == bout.mirrored(one.bout)

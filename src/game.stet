@@ -16,6 +16,9 @@ const finish_ticks = 80
 const score_ticks = 25
 const champion_ticks = 100
 
+// How long a pause lasts before it can be quit from.
+const quit_ticks = 50
+
 // How long the loser takes to hit the ground, once the bout is decided.
 pub const tumble_ticks = 20
 
@@ -45,6 +48,8 @@ pub type Game {
   // How many ticks the scene has lasted. The score starts over if a new length makes a champion.
   pub readonly age: Size = 0,
   pub readonly is_paused: Bool = false,
+  // How many ticks the pause has lasted.
+  pub readonly pause_age: Size = 0,
   pub readonly wins: Wins = Wins {},
   pub readonly wins_needed: Length = 3,
   pub readonly bout: Bout = Bout {},
@@ -67,17 +72,18 @@ pub type Game {
   claim if @scene is :title | :crouch { @tape.is_empty() }
   claim if @scene is :finish | :replay | :score { @tape.last() == some(@bout) }
   claim @tape.size <= tape_ticks
+  // Each pause is timed from its own start, and nothing but time moves that on.
+  claim if not @is_paused { @pause_age == 0 }
+  claim every pub method except [tick] {
+    if @is_paused { @pause_age == old @pause_age }
+  }
   // There's no way out of a bout but to fight it to its end.
   claim every pub method except [tap, tick] {
-    if old @scene is :crouch | :fight {
-      identical(self, Game { ..old self, is_paused: @is_paused })
-    }
+    if old @scene is :crouch | :fight { @differs_only_in_pause(old self) }
   }
   // Nothing but time gets past a result that has yet to be seen, and nothing is kept for later.
   claim every pub method except [tick, choose_length] {
-    if (old self).has_unseen_result() {
-      identical(self, Game { ..old self, is_paused: @is_paused })
-    }
+    if (old self).has_unseen_result() { @differs_only_in_pause(old self) }
   }
   // A length lasts, through later matches too, until another is chosen.
   claim every pub method except [choose_length] { @wins_needed == old @wins_needed }
@@ -96,7 +102,7 @@ pub spec fn Game.differs_only_in_bout(self, other: Game) -> Bool {
 }
 
 pub spec fn Game.differs_only_in_pause(self, other: Game) -> Bool {
-  identical(self, Game { ..other, is_paused: @is_paused })
+  identical(self, Game { ..other, is_paused: @is_paused, pause_age: @pause_age })
 }
 
 pub spec fn Game.differs_only_in_length(self, other: Game) -> Bool {
@@ -169,6 +175,10 @@ pub fn Game.pause(edit self) {
   @is_paused = true
 }
 
+// Q is next to Red's keys, so it mustn't work while anybody could be mashing them. He may take a
+// moment to notice a pause.
+pub fn Game.can_quit(self) -> Bool { @scene is :title or @pause_age >= quit_ticks }
+
 // Whether `proceed` would do anything.
 pub fn Game.can_proceed(self) -> Bool {
   @is_paused or match @scene {
@@ -195,7 +205,10 @@ pub fn Game.proceed(edit self) {
   }
 
   // Ending a pause does nothing else.
-  claim if old @is_paused { identical(self, Game { ..old self, is_paused: false }) }
+  claim if old @is_paused {
+    identical(self, Game { ..old self, is_paused: false, pause_age: 0 })
+  }
+
   claim not @is_paused
 
   claim if not old @is_paused and old @scene is :title | :score {
@@ -210,6 +223,7 @@ pub fn Game.proceed(edit self) {
 
   if @is_paused {
     @is_paused = false
+    @pause_age = 0
   } else if @scene is :replay {
     @enter(:score)
   } else {
@@ -259,10 +273,17 @@ pub fn Game.tick(edit self) {
     }
   }
 
-  // Time stands still in a pause, and never starts or ends one.
-  claim if old @is_paused { identical(self, old self) } else { not @is_paused }
+  // In a pause, only the pause gets older. Time never starts or ends one.
+  claim if old @is_paused {
+    identical(self, Game { ..old self, pause_age: old @pause_age + 1 })
+  } else {
+    not @is_paused
+  }
 
-  if @is_paused { return }
+  if @is_paused {
+    @pause_age += 1
+    return
+  }
 
   @age += 1
   match @scene {

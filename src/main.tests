@@ -212,7 +212,7 @@ test "Esc pauses, with or without a key right behind it" {
   Stdin.after(100ms, " ")
   Stdin.after(500ms, each("\x1b", "\x1b[27u"))
   if each(false, true) { Stdin.after(505ms, each("i", "A", "]", "\x1b[A", "\x1bi")) }
-  Stdin.after(1s, "q")
+  Stdin.after(1600ms, "q")
   expect main() == 0 and last_screen().contains("Space: go on")
 }
 

@@ -132,6 +132,8 @@ test "from 40 columns up, no words are cut off and the lists of keys don't touch
   expect seen.has("Blue is caught by the closing ring.")
   state.pause()
   for columns in 40..=90 { expect_whole_words(state, columns) }
+  while not state.can_quit() { state.tick() }
+  for columns in 40..=90 { expect_whole_words(state, columns) }
 }
 
 fn expect_whole_words(state: Game, columns: Int) {
