@@ -307,15 +307,19 @@ fn Screen.choose(edit self, key: Str) {
   @wait(3s)
 }
 
-// This player wins some bouts by shoving, and the score is up for three seconds after each.
+// This player wins a bout by shoving, and the score has just appeared.
+fn Screen.fight(edit self, side: Side) {
+  @press(" ")
+  while @app.game.scene is not :score {
+    @app.press(:char(keys.letter(side, :shove)))
+    @next_tick()
+  }
+}
+
+// He wins some bouts, and the score is up for three seconds after each.
 fn Screen.win(edit self, side: Side, bouts: Int = 1) {
   for _ in 0..bouts {
-    @press(" ")
-    while @app.game.scene is not :score {
-      @app.press(:char(keys.letter(side, :shove)))
-      @next_tick()
-    }
-
+    @fight(side)
     @wait(3s)
   }
 }
@@ -688,4 +692,29 @@ test "Q quits just from the title or a second into a pause, and otherwise leaves
     is_due = app.game.scene is :title or (paused_for is some(time) and time >= 1s)
     expect if is_due { app.after('q').has_quit } else { app.after('q') == app }
   })
+}
+
+fn App.length_line(self) -> Text {
+  text = @frame((80, 4), :no_color).text()
+  text.lines()[2].trim()
+}
+
+test "the digits aren't offered over a new champion or in a pause" {
+  side = each(Side.all)
+  var screen = Screen.new()
+  screen.win(side, 2)
+  screen.fight(side)
+  screen.wait(1s)
+  screen.press("5")
+  expect screen.app.length_line() == "First to 3" and screen.announces(side, "CHAMPION")
+  screen.wait_until(screen.elapsed + 980ms)
+  expect screen.app.length_line() == "First to 3" and not screen.shows("Space")
+  screen.next_tick()
+  expect screen.app.length_line() == "First to 3 (keys 1-5)" and screen.shows("Space: new match")
+
+  screen.app.press(:escape)
+  expect screen.app.length_line() == "First to 3"
+  screen.press(" 5")
+  expect screen.app.length_line() == "First to 5 (keys 1-5)"
+  expect screen.shows_marks(side, "●●●○○", "○○○○○")
 }
