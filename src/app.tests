@@ -718,3 +718,24 @@ test "the digits aren't offered over a new champion or in a pause" {
   expect screen.app.length_line() == "First to 5 (keys 1-5)"
   expect screen.shows_marks(side, "●●●○○", "○○○○○")
 }
+
+test "the screen offers Space, Q and the digits just while they work" (seed: u64) {
+  play_at_random(seed, (app, _) => {
+    text = app.frame((80, 4), :no_color).text()
+    does_space_work = app.after(' ') != app
+    expect text.contains("Space") == does_space_work
+    expect text.contains("Q: quit") == app.after('q').has_quit
+
+    // Some digits work while Space has to wait, but they're offered only when all are sure to.
+    if text.contains("1-5") {
+      for length in 1..=5 {
+        expect app.after(Char(u8('0' + length))).game.wins_needed == length
+      }
+    }
+
+    if app.game.scene is :title | :score {
+      offer = if does_space_work and not app.game.is_paused { " (keys 1-5)" } else { "" }
+      expect app.length_line() == "First to {app.game.wins_needed}{offer}"
+    }
+  })
+}
