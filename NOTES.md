@@ -21,12 +21,13 @@ Each has the answer that the game gives today.
 14. **The length that the screen shows is the one that we're playing to.**
 15. **If nobody presses a digit, every match is first to three,** and goes as if there were no choice.
 16. **From 40 by 16 up, a score screen that isn't paused names the champion** whenever there is one.
+17. **The screen offers Space, Q and the digits only while they work.**
 
 ## Other rules
 - On the title and score screens, the keys 1 to 5 set how many wins take the match. It's 3 at the start, and a choice lasts through later matches. Anywhere else, or in a pause, they do nothing. A digit that's ignored isn't kept for later.
 - A match may be settled by shortening it just after a dead heat, since rule 5's "we fight again" is about a match that goes on. The new match's first bout has the whole 15 seconds. If they lengthen the old match instead, the dead heat is fought again as usual.
 - Wins that a shortened match has no marks for still count, and show again if it's lengthened.
-- "First to 3 (keys 1-5)" is under the caption, where the meters are in a fight. It stays up if the title or the score is paused.
+- "First to 3 (keys 1-5)" is under the caption, where the meters are in a fight. In a pause, and while a result makes Space wait, it says only "First to 3", though a digit that changes no champion still works during that wait.
 - The opening charge is automatic and even. Taps during the crouch or a pause are dropped, and one during the charge is the first move after it.
 - A tick is 20 ms, so a dead heat means losing within the same 20 ms, even if one man is further out.
 - The straw moves first in a tick, and everything in that tick goes by where it now is. It never pushes or tips anybody, and it stops at the verdict.
@@ -43,7 +44,7 @@ Each has the answer that the game gives today.
 - Each number of the countdown is up for a whole second, and the last ends with the straw's first step. So in a first bout the 3 appears at 12.02 seconds.
 - A man who's out in a closing ring was "caught" by it, unless that tick took him further from the centre. For any other loss, the caption blames the last blow that sent the loser the way he went, whether he made it or took it.
 - The replay is the last second and a half and the fall, at a third of the speed. The game then waits for Space.
-- A Space that's ignored isn't kept for later, and doesn't lengthen the wait. The prompt offers Space only while it works.
+- A Space that's ignored isn't kept for later, and doesn't lengthen the wait.
 - From 40 columns up, no line of text is cut off. The advice and the captions get shorter, and a prompt that doesn't fit between the scores goes under them.
 - A headline whose large letters don't fit is in plain text of the same color, on the picture's bottom row. From 40 by 16 up, it covers no marks or other text.
 - Either player may pause at any time. Esc does nothing in a pause, and only Space ends one.

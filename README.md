@@ -32,7 +32,7 @@ So a key that's first held from an even position, at any time up to 18 seconds i
 Any later, the ring is so small that a sudden attack can win, however well it's answered.
 
 ## The length of a match
-On the title and score screens, either player can press **1 to 5** to set how many wins take the match. It's 3 at the start, and a choice lasts through later matches. Each player has a mark for each win that's needed. The keys do nothing anywhere else, or in a pause.
+On the title and score screens, either player can press **1 to 5** to set how many wins take the match. It's 3 at the start, and a choice lasts through later matches. Each player has a mark for each win that's needed. The keys do nothing anywhere else, or in a pause. The screen offers them, as "First to 3 (keys 1-5)", only once any wait for Space is over.
 
 The score stands, so shortening a match can settle it, and lengthening one that's been won carries it on. If you both have enough wins, the leader is champion, whoever got there first, and if you're level, the next win takes it. A digit that would make or unmake a champion is ignored for as long as Space is, and any other works at once. A champion who's made by one gets his own two seconds.
 
@@ -70,8 +70,8 @@ These hold unless a number overflows, which is checked at run time. The game mov
 - What winds a man, for how long, and that the screen shows it.
 - That each key held down can be beaten by a player whose timing varies from tap to tap. That covers each answer in the table above, and keys that are tapped five or more times a second, in a first bout and in one that's fought again. A player who takes 200 ms can afford one late brace. The tests start the hold at every tick up to the table's limit, with neither player having tapped before, and try a sample of the answers' timings.
 - Turning the terminal's bytes into keys, including a tap while the other player floods the keyboard or holds Ctrl or Alt, and that mashing Esc around a tap either leaves the game paused or lets the tap count. That leaves out the garbled keys above, and a few rarer ones in REVIEWS.md.
-- That the fall lasts 1.6 seconds, that Space works as soon as a wait is over, and that the prompt offers it just while it works.
-- That the marks, the headline, the prompt and "First to 3 (keys 1-5)" go by the length that's in force, and that from 40 columns up the marks and the lines of text don't cover each other.
+- That the fall lasts 1.6 seconds, that Space works as soon as a wait is over, and that the screen offers Space, Q and the digits only while they work.
+- That the marks, the headline, the prompt and "First to 3" go by the length that's in force, and that from 40 columns up the marks and the lines of text don't cover each other.
 - That from 40 by 16 up, every headline is on the screen in its color, and covers no marks or other text.
 - That the game keeps to the clock, and comes back paused from Ctrl-Z.
 - That the replay is long enough to have the deciding blow, if there was one, and ends with the fall.

@@ -160,6 +160,16 @@ pub fn Game.choose_length(edit self, length: Length) {
   @wins_needed = length
 }
 
+// Whether `choose_length` is sure to be heeded. While a result makes Space wait, it may not be.
+pub fn Game.can_choose_any_length(self) -> Bool {
+  claim result == (@scene is :title | :score and not @is_paused and not @has_unseen_result())
+  claim if result {
+    every length: Length { @accepts_length(length) }
+  }
+
+  @scene is :title | :score and not @is_paused and @can_proceed()
+}
+
 // Taps count only while the bout is on, so mashing through a replay starts nothing.
 pub fn Game.tap(edit self, side: Side, move: Move) {
   claim @bout
