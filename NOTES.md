@@ -50,4 +50,4 @@ Each has the answer that the game gives today.
 - Either player may pause at any time. Esc does nothing in a pause, and only Space ends one.
 - Keys work in either case, and with Ctrl or Alt held. Ctrl-L also redraws the screen.
 - Q quits at once on the title, paused or not. Anywhere else it quits only from a pause that has lasted a second, since it's next to Red's keys. An early Q isn't kept for later, and no key lengthens the wait.
-- If the terminal stalls, the game loses that time, apart from a tenth of a second. After Ctrl-Z it comes back paused, even if Space or Esc was read along with it.
+- If the program is held up, as when it can't write to the terminal, the game loses that time, apart from a tenth of a second. A frozen terminal holds it up only once its output has backed up, so a bout may go on unseen until then. After Ctrl-Z it comes back paused, even if Space or Esc was read along with it.

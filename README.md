@@ -47,6 +47,11 @@ A terminal without Kitty's keyboard protocol sends a few different keys as the s
 - **`[` or a capital O after Alt or Esc** starts an arrow. So it can take a capital A or D that comes next, or any letter or digit that arrives along with it. Ctrl-[ is Esc.
 - **Digits under Ctrl** may not be sent as digits. Ctrl-2 is usually Space and Ctrl-3 Esc, and Ctrl-4 and Ctrl-5 are lost.
 - **A key that arrives together with Esc** counts as that key with Alt. So on a slow terminal, a tap right behind Esc can cancel the pause.
+- **`]`, `_` or a capital P after Alt or Esc** starts a message from the terminal, if the next key is L or a digit after `]`, a capital G after `_`, or a digit, `!` or `>` after P. A tap that arrives along with those two keys is lost, which takes a slow link.
+
+## Other limits
+- **A bout may go on behind a frozen terminal,** as on a bad link, and can be lost unseen. The game stops only once so much of its output is waiting that it can't write more.
+- **Without colors, the wrestlers look alike.** Once they've changed ends, nothing says who's who, and each stands over the other's name, meter and keys.
 
 ## What's proved
 These hold unless a number overflows, which is checked at run time. The game moves in ticks of 20 ms, and the times here are counted in those. Reading the keyboard, keeping to the real clock and drawing the screen are only tested.
@@ -69,7 +74,7 @@ These hold unless a number overflows, which is checked at run time. The game mov
 - That until the straw moves, a bout goes as it did before the ring could close. That's checked against a record of 600 random bouts.
 - What winds a man, for how long, and that the screen shows it.
 - That each key held down can be beaten by a player whose timing varies from tap to tap. That covers each answer in the table above, and keys that are tapped five or more times a second, in a first bout and in one that's fought again. A player who takes 200 ms can afford one late brace. The tests start the hold at every tick up to the table's limit, with neither player having tapped before, and try a sample of the answers' timings.
-- Turning the terminal's bytes into keys, including a tap while the other player floods the keyboard or holds Ctrl or Alt, and that mashing Esc around a tap either leaves the game paused or lets the tap count. That leaves out the garbled keys above, and a few rarer ones in REVIEWS.md.
+- Turning the terminal's bytes into keys, including a tap while the other player floods the keyboard or holds Ctrl or Alt, and that mashing Esc around a tap either leaves the game paused or lets the tap count. That leaves out the garbled keys above.
 - That the fall lasts 1.6 seconds, that Space works as soon as a wait is over, and that the screen offers Space, Q and the digits only while they work.
 - That the marks, the headline, the prompt and "First to 3" go by the length that's in force, and that from 40 columns up the marks and the lines of text don't cover each other.
 - That from 40 by 16 up, every headline is on the screen in its color, and covers no marks or other text.

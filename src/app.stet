@@ -9,7 +9,7 @@ import ./picture { Picture }
 import ./scoreboard
 import ./stage
 
-// After a stall, the game makes up this many ticks at most, so that no exchange goes by unseen.
+// If the program is held up, it makes up this many ticks at most, so that it skips no exchange.
 const most_ticks_at_once = 5
 
 pub type App {
