@@ -2,7 +2,8 @@
 
 ## Open questions
 Each has the answer that the game gives today.
-- **Does time away after Ctrl-Z count toward the second that Q waits?** No, apart from a tenth of a second, as with the game's other waits. So Q does nothing just after `fg`, unless the game had already been paused for that long.
+- **Does time away after Ctrl-Z count toward the second that Q waits?** No, apart from a tenth of a second, as with the game's other waits. So away from the title, Q does nothing just after `fg`, unless the pause had already had its second.
+- **What's an even position, in rule 7?** The one that the charge leaves if nobody taps, as in the ticket's cases: chest to chest in the middle, upright and not winded. Nothing is promised while both men are still recovering from an even exchange.
 
 ## Rules that must always hold
 1. **Neither side is favoured.** Swapping sides gives the mirrored result, and it doesn't matter whose tap the terminal reports first within a tick.

@@ -29,7 +29,7 @@ So a key that's first held from an even position, at any time up to 18 seconds i
 | Brace | Pulls |
 | Sidestep | A shove at his first windup, and at every second one after it |
 
-Any later, the ring is so small that a sudden attack can win, however well it's answered.
+Any later, the ring is so small that a sudden attack may beat these answers.
 
 ## The length of a match
 On the title and score screens, either player can press **1 to 5** to set how many wins take the match. It's 3 at the start, and a choice lasts through later matches. Each player has a mark for each win that's needed. The keys do nothing anywhere else, or in a pause. The screen offers them, as "First to 3 (keys 1-5)", only once any wait for Space is over.
