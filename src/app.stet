@@ -13,7 +13,7 @@ import ./stage
 const most_ticks_at_once = 5
 
 pub type App {
-  game: Game = Game.new(),
+  pub readonly game: Game = Game.new(),
   // How many ticks of the clock have been dealt with.
   ticks: Int = 0,
   pub readonly has_quit: Bool = false,

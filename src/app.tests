@@ -3,36 +3,11 @@ import random
 import ./commentary
 import ./lettering
 import ./picture { Ink }
+import ./screen { Screen, after_wins, caption_row, fighting, key_for, length_row }
 import ./side { Side }
 
-type Screen { app: App = App.new(), elapsed: Duration = 0s }
-
-fn Screen.new() -> Screen { Screen {} }
-
-fn Screen.press(edit self, typed: Str) {
-  for letter in typed.chars { @app.press(:char(letter)) }
-}
-
-// Lets time pass, as on a terminal that shows ten frames a second.
-fn Screen.wait(edit self, time: Duration) {
-  for _ in 0..time.ms() / 100 {
-    @elapsed += 100ms
-    @app.catch_up(@elapsed)
-  }
-}
-
-fn Screen.shows(self, text: Str) -> Bool { @app.frame((80, 24), :ansi256).text().contains(text) }
-
-// The opening charge is over, and both wrestlers are free.
-fn squared_up() -> Screen {
-  var screen = Screen.new()
-  screen.press(" ")
-  screen.wait(2500ms)
-  screen
-}
-
 test "one player's mashing doesn't hide the other's tap" {
-  var screen = squared_up()
+  var screen = fighting()
   screen.press("w".repeat(50) + "k" + "wasd".repeat(10))
   expect screen.app.game.bout.blue.action.stance == :windup(:pull)
   expect screen.app.game.bout.red.action.stance == :windup(:shove)
@@ -40,7 +15,7 @@ test "one player's mashing doesn't hide the other's tap" {
 }
 
 test "a key that's been held makes one more move at most" {
-  var screen = squared_up()
+  var screen = fighting()
   for _ in 0..10 {
     screen.press("aaa")
     screen.wait(100ms)
@@ -51,14 +26,14 @@ test "a key that's been held makes one more move at most" {
 }
 
 test "a stall doesn't play the bout out unseen" {
-  var screen = squared_up()
+  var screen = fighting()
   screen.press("w")
   screen.app.catch_up(screen.elapsed + 10s)
   expect screen.app.game.bout.red.action.stance == :windup(:shove)
 }
 
 test "the game keeps to the clock at any frame rate, and makes up a tenth of a second of a stall" {
-  var screen = squared_up()
+  var screen = fighting()
   before = screen.app.game.age
   frame_time = each(4ms, 25ms, 100ms)
   for frame in 1..=1000 / frame_time.ms() {
@@ -72,7 +47,7 @@ test "the game keeps to the clock at any frame rate, and makes up a tenth of a s
 }
 
 test "a stray Q doesn't end a bout, but it quits from a pause" {
-  var screen = squared_up()
+  var screen = fighting()
   screen.press("q")
   expect not screen.app.has_quit
   screen.app.press(:escape)
@@ -86,7 +61,7 @@ test "a screen of any size can be drawn, at any point in a bout" (
   rows: u8,
   tenths: u8,
 ) {
-  var screen = squared_up()
+  var screen = fighting()
   for _ in 0..Int(tenths) / 2 {
     screen.press("w")
     screen.wait(100ms)
@@ -104,7 +79,7 @@ test "the first screen has both players' keys" {
 }
 
 test "the screen shows a queued move" {
-  var screen = squared_up()
+  var screen = fighting()
   screen.press("w")
   screen.wait(500ms)
   screen.press("s")
@@ -112,7 +87,7 @@ test "the screen shows a queued move" {
 }
 
 test "a bout is won, explained and replayed" {
-  var screen = squared_up()
+  var screen = fighting()
   for _ in 0..45 {
     screen.app.press(:up)
     screen.wait(100ms)
@@ -126,74 +101,49 @@ test "a bout is won, explained and replayed" {
 }
 
 test "a narrow screen keeps both meters and both lists of keys" {
-  text = squared_up().app.frame((44, 12), :no_color).text()
+  text = fighting().text((44, 12))
   expect text.contains("├─────●─────┤                ├─────●─────┤")
   expect text.contains("W sh S pu A br D si    L si J br K pu I sh")
 }
 
 // The picture down to where the large letters begin, and the row of meters.
 fn Screen.wrestlers(self) -> Text {
-  text = @app.frame((80, 24), :no_color).text()
+  text = @text()
   rows = text.lines()
   rows[1..17].join("\n") + rows[22]
 }
 
-fn Screen.next_tick(edit self) {
-  @elapsed += 20ms
-  @app.catch_up(@elapsed)
-}
-
 test "the replay draws what the players saw, however they go on mashing" {
-  var screen = squared_up(), seen = List<Text>()
+  var screen = fighting(), seen = List<Text>()
   while screen.app.game.scene is :fight {
     screen.press("w")
-    screen.next_tick()
+    screen.wait(tick)
     seen.push(screen.wrestlers())
   }
 
-  while screen.app.game.scene is :finish { screen.next_tick() }
+  screen.wait_for(:replay)
 
   // The very last tick was first shown without its meters, since the bout was over.
   for expected in seen.last_items(75)[..74] {
     expect screen.wrestlers() == expected
     screen.press("wasdijkl")
-    for _ in 0..3 { screen.next_tick() }
+    screen.wait(tick * 3)
   }
-}
-
-// Red holds W until he has won this many bouts. It stops at the last one's verdict.
-fn won_by_red(bouts: Int) -> Screen {
-  var screen = Screen.new()
-  while screen.app.game.wins.red < bouts {
-    screen.press("w ")
-    screen.next_tick()
-  }
-
-  screen
-}
-
-// Holds Space until this scene is over, and returns how long that took.
-fn Screen.hold_space_through(edit self, scene: game.Scene) -> Duration {
-  start = @elapsed
-  while @app.game.scene == scene {
-    @next_tick()
-    @press(" ")
-  }
-
-  @elapsed - start
 }
 
 test "a held Space leaves the fall its whole time, and the score half a second" {
-  var screen = won_by_red(1)
-  expect screen.hold_space_through(:finish) == 1600ms
-  expect screen.hold_space_through(:score) == 500ms
+  var screen = Screen.new()
+  screen.win(:red)
+  expect screen.time_until(:score, holding: " ") == 1600ms
+  expect screen.time_until(:crouch, holding: " ") == 500ms
   expect screen.app.game.scene is :crouch and screen.app.game.wins == game.Wins { red: 1 }
 }
 
 // The last replay has run to its end, and "RED CHAMPION" has just appeared.
 fn crowned() -> Screen {
-  var screen = won_by_red(3)
-  while screen.app.game.scene is not :score { screen.next_tick() }
+  var screen = Screen.new()
+  screen.win(:red, 3)
+  screen.wait_for(:score)
   screen
 }
 
@@ -219,16 +169,14 @@ test "Space ends a pause over the champion at once, and the pause doesn't count 
   screen.wait(5s)
   screen.press(" ")
   expect not screen.app.game.is_paused and screen.shows("RED  ● ● ●")
-  expect screen.hold_space_through(:score) == 1s
+  expect screen.time_until(:crouch, holding: " ") == 1s
 }
 
 // A first bout at this time, with no tap but this player's shove at 2 s.
 fn after_one_shove(side: Side, time: Duration) -> Screen {
-  var screen = Screen.new()
-  screen.press(" ")
-  screen.wait(1600ms + 2s)
-  screen.app.press(:char(keys.letter(side, :shove)))
-  for _ in 0..(time - 2s).ms() / 20 { screen.next_tick() }
+  var screen = fighting(2s)
+  screen.press(key_for(side, :shove))
+  screen.wait(time - 2s)
   screen
 }
 
@@ -274,12 +222,7 @@ test "a pause stops the straw" {
   screen.wait(1m)
   expect screen.app.game.bout.ring.radius() == 1775 and screen.shows_straw_at(1775)
   screen.press(" ")
-  expect screen.hold_space_through(:fight) == 3.58s and screen.app.game.wins.of(side) == 1
-}
-
-fn Screen.line_under_ring(self) -> Text {
-  text = @app.frame((80, 24), :no_color).text()
-  text.lines()[21].trim()
+  expect screen.time_until(:finish, holding: " ") == 3.58s and screen.app.game.wins.of(side) == 1
 }
 
 test "the line under the ring warns of the closing, and sooner when the bout is fought again" {
@@ -287,60 +230,18 @@ test "the line under the ring warns of the closing, and sooner when the bout is 
   for quiet_time in [11.5s, 1.5s] {
     screen.press(" ")
     screen.wait(1600ms + quiet_time)
-    expect screen.line_under_ring() == ""
+    expect screen.row(caption_row) == ""
     for words in ["closes in 3", "closes in 2", "closes in 1", "is closing!"] {
       screen.wait(1s)
-      expect screen.line_under_ring() == "The ring {words}"
+      expect screen.row(caption_row) == "The ring {words}"
     }
 
     screen.wait(6800ms)
-    expect screen.line_under_ring() == "The ring is closing!"
-    screen.next_tick()
-    expect screen.line_under_ring() == "They went together, so nobody scores."
+    expect screen.row(caption_row) == "The ring is closing!"
+    screen.wait(tick)
+    expect screen.row(caption_row) == "They went together, so nobody scores."
     screen.wait(10s)
   }
-}
-
-// Presses a key, and then takes three seconds over the next.
-fn Screen.choose(edit self, key: Str) {
-  @press(key)
-  @wait(3s)
-}
-
-// This player wins a bout by shoving, and the score has just appeared.
-fn Screen.fight(edit self, side: Side) {
-  @press(" ")
-  while @app.game.scene is not :score {
-    @app.press(:char(keys.letter(side, :shove)))
-    @next_tick()
-  }
-}
-
-// He wins some bouts, and the score is up for three seconds after each.
-fn Screen.win(edit self, side: Side, bouts: Int = 1) {
-  for _ in 0..bouts {
-    @fight(side)
-    @wait(3s)
-  }
-}
-
-// Whether the top row has these marks for this player and the other, each read from his name.
-fn Screen.shows_marks(
-  self,
-  side: Side,
-  his: Str,
-  others: Str,
-  size: (Int, Int) = (80, 24),
-) -> Bool {
-  (red, blue) = if side is :red { (his, others) } else { (others, his) }
-  text = @app.frame(size, :no_color).text()
-  cells = text.lines()[0].char_list()
-  cells[..size.0 / 2].filter(cell => cell is '●' | '○') == red.char_list()
-    and cells[size.0 / 2..].filter(cell => cell is '●' | '○').reversed() == blue.char_list()
-}
-
-fn Screen.announces(self, side: Side, word: Str) -> Bool {
-  commentary.headline(@app.game) is some((text, _)) and text == "{side.title.upper_ascii()} {word}"
 }
 
 test "a match to 1 is chosen on the title, and the next match is to 1 too" {
@@ -351,10 +252,12 @@ test "a match to 1 is chosen on the title, and the next match is to 1 too" {
   screen.press("1")
   expect screen.shows("First to 1 (keys 1-5)") and screen.shows_marks(side, "○", "○")
   screen.win(side)
+  screen.linger()
   expect screen.announces(side, "CHAMPION")
   screen.press(" ")
   expect screen.app.game.scene is :crouch and screen.shows_marks(side, "○", "○")
   screen.win(side.other())
+  screen.linger()
   expect screen.announces(side.other(), "CHAMPION") and screen.shows("First to 1 (keys 1-5)")
 }
 
@@ -364,62 +267,62 @@ test "a match to 5 has no champion until a fifth win" {
   screen.press("5")
   for winner in List.filled(4, side) + List.filled(4, side.other()) {
     screen.win(winner)
+    screen.linger()
     expect screen.announces(winner, "WINS") and screen.shows("Space: next bout")
   }
 
   screen.win(side.other())
+  screen.linger()
   expect screen.announces(side.other(), "CHAMPION") and screen.shows_marks(side, "●●●●○", "●●●●●")
 }
 
 test "shortening a match settles it there and then" {
   side = each(Side.all)
-  var screen = Screen.new()
-  screen.win(side, 2)
-  caption = screen.line_under_ring()
+  var screen = after_wins([side, side])
+  caption = screen.row(caption_row)
   screen.press("2")
   expect screen.announces(side, "CHAMPION") and screen.shows_marks(side, "●●", "○○")
-  expect screen.line_under_ring() == caption and caption.contains("takes a shove")
-  expect not screen.shows("Space") and screen.hold_space_through(:score) == 2s
+  expect screen.row(caption_row) == caption and caption.contains("takes a shove")
+  expect not screen.shows("Space") and screen.time_until(:crouch, holding: " ") == 2s
   expect screen.app.game.scene is :crouch and screen.shows_marks(side, "○○", "○○")
 }
 
 test "lengthening a match that's been won carries it on" {
   side = each(Side.all)
-  var screen = Screen.new()
-  screen.win(side.other())
-  screen.win(side, 3)
+  var screen = after_wins([side.other(), side, side, side])
   expect screen.announces(side, "CHAMPION")
   screen.press("5")
   expect screen.announces(side, "WINS") and screen.shows("Space: next bout")
   expect screen.shows_marks(side, "●●●○○", "●○○○○")
   screen.win(side, 2)
+  screen.linger()
   expect screen.announces(side, "CHAMPION") and screen.shows_marks(side, "●●●●●", "●○○○○")
 }
 
 test "a win that has no mark in a shorter match isn't lost" {
   side = each(Side.all)
-  var screen = Screen.new()
-  screen.win(side, 2)
-  screen.choose("1")
+  var screen = after_wins([side, side])
+  screen.press("1")
+  screen.wait(3s)
   expect screen.announces(side, "CHAMPION") and screen.shows_marks(side, "●", "○")
-  screen.choose("3")
+  screen.press("3")
+  screen.wait(3s)
   expect screen.announces(side, "WINS") and screen.shows_marks(side, "●●○", "○○○")
 }
 
 test "a digit does nothing from the crouch to the end of the replay, or in a pause" {
   side = each(Side.all)
-  var screen = Screen.new(), scenes = List<game.Scene>()
-  screen.win(side)
+  var screen = after_wins([side]), scenes = List<game.Scene>()
   screen.press(" ")
   var undisturbed = copy screen
   while screen.app.game.scene is not :score {
     scenes.push_unique(screen.app.game.scene)
     screen.press("1")
     screen.app.press(:escape)
-    screen.press("1 {keys.letter(side, :shove)}")
-    screen.next_tick()
-    undisturbed.press("{keys.letter(side, :shove)}")
-    undisturbed.next_tick()
+    screen.press("1 " + key_for(side, :shove))
+    screen.wait(tick)
+    undisturbed.press(key_for(side, :shove))
+    undisturbed.wait(tick)
     expect screen.app == undisturbed.app
   }
 
@@ -430,11 +333,12 @@ test "a digit does nothing from the crouch to the end of the replay, or in a pau
 }
 
 test "a digit does nothing while the title or the score is paused" {
-  var screen = Screen.new()
-  screen.win(:red, each(0, 1))
+  var screen = each(Screen.new(), after_wins([:red]))
   screen.app.press(:escape)
-  screen.choose("1")
-  screen.choose(" ")
+  screen.press("1")
+  screen.wait(3s)
+  screen.press(" ")
+  screen.wait(3s)
   expect screen.shows("First to 3 (keys 1-5)") and screen.app.game.champion() is none
 }
 
@@ -444,50 +348,40 @@ test "the score of a match to 5 fits on a small screen" {
   screen.press("5")
   screen.win(side.other(), 3)
   screen.win(side, 4)
+  screen.linger()
   expect screen.shows_marks(side, "●●●●○", "●●●○○", size)
 
-  text = screen.app.frame(size, :no_color).text()
+  text = screen.text(size)
   expect text.contains(" RED ") and text.contains(" BLUE")
   expect text.contains("First to 5 (keys 1-5)") and text.contains("Space: next bout   Esc: pause")
   expect text.contains(commentary.caption(screen.app.game, size.0))
 }
 
-fn Screen.wait_until(edit self, time: Duration) {
-  while @elapsed < time { @next_tick() }
-}
-
 test "a mashed Esc leaves the game paused until Space, and a tap then counts" {
   (side, presses) = (each(Side.all), each(150, 151))
-  brace = "{keys.letter(side, :brace)}"
-  var screen = Screen.new()
-  screen.press(" ")
-  screen.wait(1600ms + 3s)
-
-  (start, before) = (screen.elapsed, screen.app.game.bout)
+  brace = key_for(side, :brace)
+  var screen = fighting(3s)
+  before = screen.app.game.bout
   for at in 0..presses {
-    screen.wait_until(start + 1s * at / 30)
     screen.app.press(:escape)
     if at == presses / 2 { screen.press(brace) }
     expect screen.app.game.is_paused and screen.app.game.bout == before
+    screen.wait(1s / 30)
   }
 
   screen.wait(500ms)
   screen.press(" ")
   expect not screen.app.game.is_paused and screen.app.game.bout == before
-  screen.next_tick()
+  screen.wait(tick)
   expect Side.all.all(player => screen.app.game.bout.wrestler(player).action.stance is :ready)
   screen.press(brace)
   expect screen.app.game.bout.wrestler(side).action.stance == :windup(:brace)
 }
 
-fn Screen.text(self, size: (Int, Int)) -> Text { @app.frame(size, :no_color).text() }
-
 test "the smallest screen says who won the bout, or who's champion once the match is shortened" {
   (leader, other) = each((Side.red, Side.blue), (:blue, :red))
   won = "{other.title.upper_ascii()} WINS"
-  var screen = Screen.new()
-  screen.win(leader, 2)
-  screen.win(other)
+  var screen = after_wins([leader, leader, other])
   for (key, headline, his, others, prompt) in [
     ("3", won, "●●○", "●○○", "next bout"),
     ("1", "{leader.title.upper_ascii()} CHAMPION", "●", "●", "new match"),
@@ -520,8 +414,7 @@ test "the smallest screen has the headlines of the title, a pause and a dead hea
 test "Blue's longer headlines are in plain text where only Red's large letters fit" {
   (bouts, size, word) = each((3, (60, 20), "CHAMPION"), (1, (41, 30), "WINS"))
   side = each(Side.all)
-  var screen = Screen.new()
-  screen.win(side, bouts)
+  screen = after_wins(List.filled(bouts, side))
   expect screen.announces(side, word) and not screen.shows(word)
   expect screen.text(size).contains("{side.title.upper_ascii()} {word}") == (side is :blue)
 }
@@ -537,10 +430,10 @@ fn at_each_headline(winner: Side, length: game.Length) -> Map<Text, App> {
 
     if screen.app.game.scene is :title | :score { screen.press(" ") }
     if screen.app.game.bout.ring.is_refought or screen.app.game.wins.of(winner) > 0 {
-      screen.app.press(:char(keys.letter(winner, :shove)))
+      screen.press(key_for(winner, :shove))
     }
 
-    screen.next_tick()
+    screen.wait(tick)
   }
 
   seen["{winner.title.upper_ascii()} CHAMPION"] = screen.app
@@ -620,8 +513,7 @@ test "no headline is lost at the sizes where its large letters stop fitting" {
 fn after_slip_onto_q(side: Side) -> Screen {
   var screen = Screen.new()
   screen.win(side.other())
-  screen.press(" ")
-  screen.wait(2500ms)
+  screen.start_bout(900ms)
 
   shove = Key.char(keys.letter(side, :shove))
   for key in [shove, shove, :escape, shove, :char('q')] {
@@ -649,17 +541,17 @@ test "each pause has its own second before Q works" {
   screen.wait(2s)
   screen.press(" ")
   screen.app.press(:escape)
-  screen.wait_until(screen.elapsed + 980ms)
+  screen.wait(980ms)
   screen.press("q")
   expect not screen.app.has_quit and not screen.shows("Q: quit")
-  screen.next_tick()
+  screen.wait(tick)
   screen.press("q")
   expect screen.app.has_quit
 }
 
 // Plays for a minute. Red holds W, and now and then somebody presses Esc, Space or a digit. `check`
 // gets the game at every tick, and how long it has been paused, if it is.
-fn play_at_random(seed: u64, check: fn(App, Duration?)) {
+fn play_at_random(seed: u64, check: fn(Screen, Duration?)) {
   var rng = random.new(seed), screen = Screen.new(), paused_at: Duration? = none
   while screen.elapsed < 1m {
     screen.press("w")
@@ -674,8 +566,8 @@ fn play_at_random(seed: u64, check: fn(App, Duration?)) {
       paused_at = paused_at else screen.elapsed
     }
 
-    check(screen.app, paused_at.map(start => screen.elapsed - start))
-    screen.next_tick()
+    check(screen, paused_at.map(start => screen.elapsed - start))
+    screen.wait(tick)
   }
 }
 
@@ -688,40 +580,37 @@ fn App.after(self, typed: Char) -> App {
 test "Q quits just from the title or a second into a pause, and otherwise leaves no trace" (
   seed: u64,
 ) {
-  play_at_random(seed, (app, paused_for) => {
+  play_at_random(seed, (screen, paused_for) => {
+    app = screen.app
     is_due = app.game.scene is :title or (paused_for is some(time) and time >= 1s)
     expect if is_due { app.after('q').has_quit } else { app.after('q') == app }
   })
 }
 
-fn App.length_line(self) -> Text {
-  text = @frame((80, 4), :no_color).text()
-  text.lines()[2].trim()
-}
-
 test "the digits aren't offered over a new champion or in a pause" {
   side = each(Side.all)
   var screen = Screen.new()
-  screen.win(side, 2)
-  screen.fight(side)
+  screen.win(side, 3)
+  screen.wait_for(:score)
   screen.wait(1s)
   screen.press("5")
-  expect screen.app.length_line() == "First to 3" and screen.announces(side, "CHAMPION")
-  screen.wait_until(screen.elapsed + 980ms)
-  expect screen.app.length_line() == "First to 3" and not screen.shows("Space")
-  screen.next_tick()
-  expect screen.app.length_line() == "First to 3 (keys 1-5)" and screen.shows("Space: new match")
+  expect screen.row(length_row) == "First to 3" and screen.announces(side, "CHAMPION")
+  screen.wait(980ms)
+  expect screen.row(length_row) == "First to 3" and not screen.shows("Space")
+  screen.wait(tick)
+  expect screen.row(length_row) == "First to 3 (keys 1-5)" and screen.shows("Space: new match")
 
   screen.app.press(:escape)
-  expect screen.app.length_line() == "First to 3"
+  expect screen.row(length_row) == "First to 3"
   screen.press(" 5")
-  expect screen.app.length_line() == "First to 5 (keys 1-5)"
+  expect screen.row(length_row) == "First to 5 (keys 1-5)"
   expect screen.shows_marks(side, "●●●○○", "○○○○○")
 }
 
 test "the screen offers Space, Q and the digits just while they work" (seed: u64) {
-  play_at_random(seed, (app, _) => {
-    text = app.frame((80, 4), :no_color).text()
+  play_at_random(seed, (screen, _) => {
+    // Four rows leave out the picture, which is slow to draw.
+    (app, text) = (screen.app, screen.text((80, 4)))
     does_space_work = app.after(' ') != app
     expect text.contains("Space") == does_space_work
     expect text.contains("Q: quit") == app.after('q').has_quit
@@ -735,7 +624,7 @@ test "the screen offers Space, Q and the digits just while they work" (seed: u64
 
     if app.game.scene is :title | :score {
       offer = if does_space_work and not app.game.is_paused { " (keys 1-5)" } else { "" }
-      expect app.length_line() == "First to {app.game.wins_needed}{offer}"
+      expect text.lines()[2].trim() == "First to {app.game.wins_needed}{offer}"
     }
   })
 }
