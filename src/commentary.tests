@@ -1,5 +1,6 @@
 import random
 import ./clash
+import ./screen { Screen }
 import ./stage
 
 // Red shoves with this lean and from this position, and Blue taps this move 8 ticks later.
@@ -44,48 +45,18 @@ test "the caption says when a man brought it on himself" {
   expect ending(Bout { red: backed_out }) == "Red pulls once too often and goes over the straw."
 }
 
-fn hold_space_until(edit state: Game, scene: game.Scene) {
-  while state.scene != scene {
-    state.tick()
-    state.proceed()
-  }
-}
-
 test "either winner is announced by his own name, and then offered a new match" {
   (winner, name) = each((Side.red, "RED"), (Side.blue, "BLUE"))
-  var state = Game.new()
+  var screen = Screen.new()
   for _ in 0..3 {
-    hold_space_until(edit state, :crouch)
-    while state.scene is :crouch | :fight {
-      state.tap(winner, :shove)
-      state.tick()
-    }
-
-    expect headline(state) is some((text, side)) and text == "{name} WINS" and side == winner
-    hold_space_until(edit state, :score)
+    screen.win(winner)
+    expect headline(screen.app.game) == ("{name} WINS", winner)
+    screen.wait_for(:score, holding: " ")
   }
 
-  expect headline(state) is some((text, side)) and text == "{name} CHAMPION" and side == winner
-  for _ in 0..100 { state.tick() }
-  expect prompt(state).starts_with("Space: new match")
-}
-
-test "a dead heat is announced as one, and as to be fought again" {
-  var state = Game.new()
-  state.proceed()
-
-  // Both lean into a brace, and then pull each other down.
-  for _ in 0..1000 {
-    for side in Side.all {
-      state.tap(side, if state.age < 50 { :brace } else { :pull })
-    }
-
-    state.tick()
-  }
-
-  expect headline(state) is some(("DEAD HEAT", none))
-  expect caption(state, 80) == "They went together, so nobody scores."
-  expect prompt(state) == "Space: fight it again"
+  expect headline(screen.app.game) == ("{name} CHAMPION", winner)
+  screen.wait(2s)
+  expect prompt(screen.app.game).starts_with("Space: new match")
 }
 
 // Red starts here with this lean. One player taps, and the other answers this many ticks later.

@@ -1,3 +1,4 @@
+import ./screen { fighting }
 import ./wrestler { Wrestler }
 
 // How many cells the bead is to the right of the meter's middle.
@@ -34,9 +35,7 @@ test "each player's meter and lit key are at his own end" {
     (:blue, ["├─────●─────┤", "├────●──────┤"], "I shove"),
   )
 
-  var state = Game.new()
-  state.proceed()
-  for _ in 0..200 { state.tick() }
+  var state = fighting(2.4s).app.game
   state.tap(shover, :shove)
   expect drawn(state).runs()[23].filter(run => run.style.reverse).map(run => "{run.text.trim()}")
     == ["{lit}"]
@@ -56,9 +55,7 @@ fn drawn(state: Game, columns: Int = 80) -> Frame {
 
 test "a man is marked as winded exactly while a shove of his would be slow, or is" {
   shover = each(Side.all)
-  var state = Game.new(), marked_ticks = 0
-  state.proceed()
-  for _ in 0..200 { state.tick() }
+  var state = fighting(2.4s).app.game, marked_ticks = 0
   state.tap(shover, :shove)
   for _ in 0..each(39, 75, 76, 100) { state.tick() }
 
@@ -75,8 +72,7 @@ test "a man is marked as winded exactly while a shove of his would be slow, or i
 
 // These players hold their keys to shove, until they've strung this many together.
 fn after_shoves(shovers: [Side], count: Int) -> Game {
-  var state = Game.new()
-  state.proceed()
+  var state = fighting(0s).app.game
   while state.bout.wrestler(shovers[0]).action.breath.shoves < count {
     expect state.bout.verdict() is none
     for side in shovers { state.tap(side, :shove) }

@@ -1,15 +1,13 @@
 import extra/tui
 import ./action { Action, Move }
+import ./screen { fighting }
 
 fn standing(position: Int, lean: Int = 0) -> Wrestler {
   Wrestler { position, lean, action: Action.new() }
 }
 
 fn figure_in(bout: Bout, side: Side) -> Figure {
-  var state = Game.new()
-  state.proceed()
-  for _ in 0..game.crouch_ticks { state.tick() }
-  figure(state, Shot { bout }, side)
+  figure(fighting(0s).app.game, Shot { bout }, side)
 }
 
 test "Red is on the left until they change ends" {
