@@ -3,8 +3,23 @@ import random
 const refought = Bout { ring: Ring { is_refought: true } }
 
 // A wrestler who's free to move.
-fn standing(position: Int, lean: Int = 0) -> Wrestler {
+pub fn standing(position: Int, lean: Int = 0) -> Wrestler {
   Wrestler { position, lean, action: Action.new() }
+}
+
+// Two wrestlers chest to chest, with Red at this position.
+pub fn squared_up(position: Int = -450, red_lean: Int = 0, blue_lean: Int = 0) -> Bout {
+  Bout { red: standing(position, red_lean), blue: standing(-900 - position, blue_lean) }
+}
+
+// One tick's taps, with each player tapping at one tick in `odds`.
+pub fn random_taps(edit rng: random.Rng, odds: Int) -> List<(Side, Move)> {
+  var taps = List<(Side, Move)>()
+  for side in Side.all {
+    if rng.below(odds) == 0 { taps.push((side, Move.all[rng.below(4)])) }
+  }
+
+  taps
 }
 
 // The bout after this many ticks, or as it was when it ended.
@@ -48,11 +63,6 @@ test "a wrestler can fall either way" {
 
 test "it's a dead heat if one falls as the other steps out" {
   expect Bout { red: standing(1400, lean: 1000), blue: standing(-2300) }.verdict() == :dead_heat
-}
-
-// Two wrestlers chest to chest, with Red at this position.
-fn squared_up(position: Int = -450, red_lean: Int = 0, blue_lean: Int = 0) -> Bout {
-  Bout { red: standing(position, red_lean), blue: standing(-900 - position, blue_lean) }
 }
 
 // Red shoves, and Blue answers this many ticks later. Returns the bout once the blows have acted.
@@ -414,10 +424,7 @@ test "until the straw moves, bouts of random taps go as they always have" {
   for round in 0..300 {
     var bout = start
     for _ in 0..ticks {
-      for side in Side.all {
-        if rng.below(10 + round) == 0 { bout = bout.tapped(side, Move.all[rng.below(4)]) }
-      }
-
+      for (side, move) in random_taps(edit rng, 10 + round) { bout = bout.tapped(side, move) }
       bout = bout.after(1)
       for number in [bout.red.position, bout.red.lean, bout.blue.position, bout.blue.lean] {
         checksum = checksum *% 31 +% number

@@ -1,4 +1,5 @@
 import ./action { Action, Move }
+import ./bout { standing }
 
 // A wrestler in the middle of the ring, this many ticks after he began a move.
 fn making(move: Move, ticks: Int) -> Wrestler {
@@ -10,7 +11,7 @@ fn making(move: Move, ticks: Int) -> Wrestler {
 // The same, just as the move comes out of its windup.
 fn delivering(move: Move) -> Wrestler { making(move, move.windup) }
 
-const idle = Wrestler { position: -450, action: Action.new() }
+const idle = standing(-450)
 
 test "a shove is harder on a man who's pulling or helpless" {
   exposed = each(

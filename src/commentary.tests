@@ -1,29 +1,35 @@
 import random
+import ./action { Move }
+import ./bout { random_taps, squared_up }
 import ./clash
 import ./screen { Screen }
 import ./stage
 
-// Red shoves with this lean and from this position, and Blue taps this move 8 ticks later.
-fn ending_of(position: Int, lean: Int, answer: action.Move) -> Text {
-  var bout = Bout {
-    red: Wrestler { position, lean, action: action.Action.new() },
-    blue: Wrestler { position: -900 - position, action: action.Action.new() },
-  }.tapped(:red, :shove)
+// How this bout ends, with these taps at these times on its clock and no others.
+fn ending_of(start: Bout, taps: [(Duration, Side, Move)]) -> Text {
+  var bout = start
+  while bout.verdict() is none {
+    for (time, side, move) in taps {
+      if time == action.tick * bout.ring.age { bout = bout.tapped(side, move) }
+    }
 
-  for ticks in 0..100 {
-    if ticks == 8 { bout = bout.tapped(:blue, answer) }
-    if bout.verdict() is none { bout = bout.stepped() }
+    bout = bout.stepped()
   }
 
   ending(bout)
 }
 
 test "the caption says how the bout was lost" {
-  expect ending_of(900, 400, :sidestep) == "Red shoves into a sidestep and goes over the straw."
-  expect ending_of(-900, 850, :sidestep) == "Red shoves into a sidestep and falls on his face."
-  expect ending_of(-450, -970, :brace) == "Red bounces off a brace and lands on his back."
-  expect ending_of(-450, 600, :pull) == "Red is pulled off balance and falls on his face."
-  expect ending_of(1300, 0, :shove) == "Blue takes a shove and goes over the straw."
+  (position, lean, answer, expected) = each<(Int, Int, Move, Str)>(
+    (900, 400, :sidestep, "Red shoves into a sidestep and goes over the straw."),
+    (-900, 850, :sidestep, "Red shoves into a sidestep and falls on his face."),
+    (-450, -970, :brace, "Red bounces off a brace and lands on his back."),
+    (-450, 600, :pull, "Red is pulled off balance and falls on his face."),
+    (1300, 0, :shove, "Blue takes a shove and goes over the straw."),
+  )
+
+  expect ending_of(squared_up(position, lean), [(0s, :red, :shove), (160ms, :blue, answer)])
+    == expected
 }
 
 test "a match's headlines name the winner of each bout, and then the champion" {
@@ -59,27 +65,13 @@ test "either winner is announced by his own name, and then offered a new match" 
   expect prompt(screen.app.game).starts_with("Space: new match")
 }
 
-// Red starts here with this lean. One player taps, and the other answers this many ticks later.
-fn ending_of_trade(position: Int, lean: Int, first: Side, move: action.Move, delay: Int) -> Text {
-  var bout = Bout {
-    red: Wrestler { position, lean, action: action.Action.new() },
-    blue: Wrestler { position: -900 - position, action: action.Action.new() },
-  }.tapped(first, move)
-
-  for ticks in 0..100 {
-    if ticks == delay { bout = bout.tapped(first.other(), move) }
-    if bout.verdict() is none { bout = bout.stepped() }
-  }
-
-  ending(bout)
-}
-
 test "the caption doesn't blame a late blow that went the other way" {
-  expect ending_of_trade(-450, 850, :blue, :pull, 1)
+  expect ending_of(squared_up(red_lean: 850), [(0s, :blue, :pull), (20ms, :red, :pull)])
     == "Red is pulled off balance and falls on his face."
-  expect ending_of_trade(-2200, 0, :red, :pull, 2)
+  expect ending_of(squared_up(-2200), [(0s, :red, :pull), (40ms, :blue, :pull)])
     == "Red pulls once too often and goes over the straw."
-  expect ending_of_trade(-450, -950, :blue, :shove, 3) == "Red takes a shove and lands on his back."
+  expect ending_of(squared_up(red_lean: -950), [(0s, :blue, :shove), (60ms, :red, :shove)])
+    == "Red takes a shove and lands on his back."
 }
 
 // The blows that have just reached this man, his own first. Each has its words, and 1 if it sends
@@ -115,9 +107,7 @@ test "the caption names the last blow that sent the loser the way he went, or th
     // Each man's latest blow toward each end of the screen, where 1 is the right.
     var bout = start, before = start, latest = Map<(Side, Int), Text>()
     while bout.verdict() is none {
-      for side in Side.all {
-        if rng.below(15) == 0 { bout = bout.tapped(side, action.Move.all[rng.below(4)]) }
-      }
+      for (side, move) in random_taps(edit rng, 15) { bout = bout.tapped(side, move) }
 
       next = bout.stepped()
       for side in Side.all {
@@ -160,28 +150,14 @@ test "the top line offers Space exactly while it does something" (seed: u64) {
   }
 }
 
-// How a first bout ends, with these taps at these times and no others.
-fn ending_after(taps: [(Duration, Side, action.Move)]) -> Text {
-  var bout = Bout {}
-  while bout.verdict() is none {
-    for (time, side, move) in taps {
-      if time == action.tick * bout.ring.age { bout = bout.tapped(side, move) }
-    }
-
-    bout = bout.stepped()
-  }
-
-  ending(bout)
-}
-
 test "the ring catches a man who stands still, and not one who's still sliding from a shove" {
   (loser, winner) = each((Side.red, Side.blue), (:blue, :red))
   caught = "{loser.title} is caught by the closing ring."
-  expect ending_after([(2s, winner, :shove)]) == caught
-  expect ending_after([(2s, loser, :shove), (2.1s, winner, :sidestep)]) == caught
-  expect ending_after([(21s, winner, :shove)])
+  expect ending_of(Bout {}, [(2s, winner, :shove)]) == caught
+  expect ending_of(Bout {}, [(2s, loser, :shove), (2.1s, winner, :sidestep)]) == caught
+  expect ending_of(Bout {}, [(21s, winner, :shove)])
     == "{loser.title} takes a shove and goes over the straw."
-  expect ending_after([]) == "They went together, so nobody scores."
+  expect ending_of(Bout {}, []) == "They went together, so nobody scores."
 }
 
 test "each number of the countdown is up for a second, and the last ends as the straw moves" {

@@ -1,4 +1,5 @@
 import random
+import ./bout { random_taps }
 import ./clash
 import ./commentary
 import ./screen { Screen, after_wins, fighting, key_for }
@@ -76,10 +77,7 @@ fn Screen.fight_at_random(edit self, seed: u64) -> List<Bout> {
   var rng = random.new(seed), seen = List<Bout>()
   @start_bout()
   while @app.game.scene is :fight {
-    for side in Side.all {
-      if rng.below(30) == 0 { @press(key_for(side, Move.all[rng.below(4)])) }
-    }
-
+    for (side, move) in random_taps(edit rng, 30) { @press(key_for(side, move)) }
     @wait(action.tick)
     seen.push(@app.game.bout)
   }

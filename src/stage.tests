@@ -1,10 +1,7 @@
 import extra/tui
-import ./action { Action, Move }
+import ./action { Move }
+import ./bout { squared_up, standing }
 import ./screen { fighting }
-
-fn standing(position: Int, lean: Int = 0) -> Wrestler {
-  Wrestler { position, lean, action: Action.new() }
-}
 
 fn figure_in(bout: Bout, side: Side) -> Figure {
   figure(fighting(0s).app.game, Shot { bout }, side)
@@ -32,7 +29,7 @@ test "a wrestler who's still in has both feet inside the straw" {
 }
 
 test "a stumbler keeps running the same way as he passes his opponent" {
-  var bout = Bout { red: standing(-450), blue: standing(-450) }.tapped(:red, :shove), x = -1.0
+  var bout = squared_up().tapped(:red, :shove), x = -1.0
   for ticks in 0..60 {
     bout = if ticks == 8 { bout.tapped(:blue, :sidestep).stepped() } else { bout.stepped() }
     shown = figure_in(bout, :red)
@@ -56,7 +53,7 @@ test "no two moves look alike halfway through their windups" {
 test "an arm is lit through the whole windup of an attack, and only then" {
   (move, ink) = each((Move.shove, Ink.spark), (:pull, :grasp))
   side = each(Side.all)
-  var bout = Bout { red: standing(-450), blue: standing(-450) }.tapped(side, move)
+  var bout = squared_up().tapped(side, move)
   for _ in 0..move.windup {
     expect figure_in(bout, side).look.near_arm == ink
     expect figure_in(bout, side.other()).look == look(side.other())
