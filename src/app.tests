@@ -1,5 +1,4 @@
 // These tests run the game with no terminal.
-import random
 import ./commentary
 import ./lettering
 import ./picture { Ink }
@@ -44,16 +43,6 @@ test "the game keeps to the clock at any frame rate, and makes up a tenth of a s
 
   for _ in 0..2 { screen.app.catch_up(1m) }
   expect screen.app.game.age == before + 55 and screen.app.next_tick() == 1m + 20ms
-}
-
-test "a stray Q doesn't end a bout, but it quits from a pause" {
-  var screen = fighting()
-  screen.press("q")
-  expect not screen.app.has_quit
-  screen.app.press(:escape)
-  screen.wait(1s)
-  screen.press("q")
-  expect screen.app.has_quit
 }
 
 test "a screen of any size can be drawn, at any point in a bout" (
@@ -129,47 +118,6 @@ test "the replay draws what the players saw, however they go on mashing" {
     screen.press("wasdijkl")
     screen.wait(tick * 3)
   }
-}
-
-test "a held Space leaves the fall its whole time, and the score half a second" {
-  var screen = Screen.new()
-  screen.win(:red)
-  expect screen.time_until(:score, holding: " ") == 1600ms
-  expect screen.time_until(:crouch, holding: " ") == 500ms
-  expect screen.app.game.scene is :crouch and screen.app.game.wins == game.Wins { red: 1 }
-}
-
-// The last replay has run to its end, and "RED CHAMPION" has just appeared.
-fn crowned() -> Screen {
-  var screen = Screen.new()
-  screen.win(:red, 3)
-  screen.wait_for(:score)
-  screen
-}
-
-test "Space starts a new match only once the champion has been up for two seconds" {
-  var screen = crowned()
-  screen.wait(1900ms)
-  screen.press(" ")
-  expect screen.shows("RED  ● ● ●") and not screen.shows("Space")
-  screen.wait(100ms)
-  expect screen.shows("Space: new match")
-
-  // The early Space isn't kept for later.
-  screen.wait(each(100ms, 10s))
-  expect screen.shows("RED  ● ● ●")
-  screen.press(" ")
-  expect screen.app.game.scene is :crouch and screen.app.game.wins == game.Wins {}
-}
-
-test "Space ends a pause over the champion at once, and the pause doesn't count toward his time" {
-  var screen = crowned()
-  screen.wait(1s)
-  screen.app.press(:escape)
-  screen.wait(5s)
-  screen.press(" ")
-  expect not screen.app.game.is_paused and screen.shows("RED  ● ● ●")
-  expect screen.time_until(:crouch, holding: " ") == 1s
 }
 
 // A first bout at this time, with no tap but this player's shove at 2 s.
@@ -357,27 +305,6 @@ test "the score of a match to 5 fits on a small screen" {
   expect text.contains(commentary.caption(screen.app.game, size.0))
 }
 
-test "a mashed Esc leaves the game paused until Space, and a tap then counts" {
-  (side, presses) = (each(Side.all), each(150, 151))
-  brace = key_for(side, :brace)
-  var screen = fighting(3s)
-  before = screen.app.game.bout
-  for at in 0..presses {
-    screen.app.press(:escape)
-    if at == presses / 2 { screen.press(brace) }
-    expect screen.app.game.is_paused and screen.app.game.bout == before
-    screen.wait(1s / 30)
-  }
-
-  screen.wait(500ms)
-  screen.press(" ")
-  expect not screen.app.game.is_paused and screen.app.game.bout == before
-  screen.wait(tick)
-  expect Side.all.all(player => screen.app.game.bout.wrestler(player).action.stance is :ready)
-  screen.press(brace)
-  expect screen.app.game.bout.wrestler(side).action.stance == :windup(:brace)
-}
-
 test "the smallest screen says who won the bout, or who's champion once the match is shortened" {
   (leader, other) = each((Side.red, Side.blue), (:blue, :red))
   won = "{other.title.upper_ascii()} WINS"
@@ -506,125 +433,4 @@ test "no headline is lost at the sizes where its large letters stop fitting" {
       expect_headline(app, headline, size, :ansi256)
     }
   }
-}
-
-// The second bout, which this player lost the first of. His friend pauses while he's mashing, and
-// he slips onto Q 200 ms later.
-fn after_slip_onto_q(side: Side) -> Screen {
-  var screen = Screen.new()
-  screen.win(side.other())
-  screen.start_bout(900ms)
-
-  shove = Key.char(keys.letter(side, :shove))
-  for key in [shove, shove, :escape, shove, :char('q')] {
-    screen.wait(100ms)
-    screen.app.press(key)
-  }
-
-  screen
-}
-
-test "a slip onto Q just after a pause does nothing, then or later" {
-  side = each(Side.all)
-  var screen = after_slip_onto_q(side)
-  expect not screen.app.has_quit and screen.app.game.is_paused
-  expect screen.shows_marks(side, "○○○", "●○○")
-  expect screen.shows("Space: go on") and not screen.shows("Q: quit")
-  screen.wait(2s)
-  expect not screen.app.has_quit and screen.shows("Space: go on   Q: quit")
-  screen.press("q")
-  expect screen.app.has_quit
-}
-
-test "each pause has its own second before Q works" {
-  var screen = after_slip_onto_q(each(Side.all))
-  screen.wait(2s)
-  screen.press(" ")
-  screen.app.press(:escape)
-  screen.wait(980ms)
-  screen.press("q")
-  expect not screen.app.has_quit and not screen.shows("Q: quit")
-  screen.wait(tick)
-  screen.press("q")
-  expect screen.app.has_quit
-}
-
-// Plays for a minute. Red holds W, and now and then somebody presses Esc, Space or a digit. `check`
-// gets the game at every tick, and how long it has been paused, if it is.
-fn play_at_random(seed: u64, check: fn(Screen, Duration?)) {
-  var rng = random.new(seed), screen = Screen.new(), paused_at: Duration? = none
-  while screen.elapsed < 1m {
-    screen.press("w")
-    if rng.below(60) == 0 { screen.press("{1 + rng.below(5)}") }
-    if rng.below(60) == 0 {
-      screen.press(" ")
-      paused_at = none
-    }
-
-    if rng.below(100) == 0 {
-      screen.app.press(:escape)
-      paused_at = paused_at else screen.elapsed
-    }
-
-    check(screen, paused_at.map(start => screen.elapsed - start))
-    screen.wait(tick)
-  }
-}
-
-fn App.after(self, typed: Char) -> App {
-  var app = copy self
-  app.press(:char(typed))
-  app
-}
-
-test "Q quits just from the title or a second into a pause, and otherwise leaves no trace" (
-  seed: u64,
-) {
-  play_at_random(seed, (screen, paused_for) => {
-    app = screen.app
-    is_due = app.game.scene is :title or (paused_for is some(time) and time >= 1s)
-    expect if is_due { app.after('q').has_quit } else { app.after('q') == app }
-  })
-}
-
-test "the digits aren't offered over a new champion or in a pause" {
-  side = each(Side.all)
-  var screen = Screen.new()
-  screen.win(side, 3)
-  screen.wait_for(:score)
-  screen.wait(1s)
-  screen.press("5")
-  expect screen.row(length_row) == "First to 3" and screen.announces(side, "CHAMPION")
-  screen.wait(980ms)
-  expect screen.row(length_row) == "First to 3" and not screen.shows("Space")
-  screen.wait(tick)
-  expect screen.row(length_row) == "First to 3 (keys 1-5)" and screen.shows("Space: new match")
-
-  screen.app.press(:escape)
-  expect screen.row(length_row) == "First to 3"
-  screen.press(" 5")
-  expect screen.row(length_row) == "First to 5 (keys 1-5)"
-  expect screen.shows_marks(side, "●●●○○", "○○○○○")
-}
-
-test "the screen offers Space, Q and the digits just while they work" (seed: u64) {
-  play_at_random(seed, (screen, _) => {
-    // Four rows leave out the picture, which is slow to draw.
-    (app, text) = (screen.app, screen.text((80, 4)))
-    does_space_work = app.after(' ') != app
-    expect text.contains("Space") == does_space_work
-    expect text.contains("Q: quit") == app.after('q').has_quit
-
-    // Some digits work while Space has to wait, but they're offered only when all are sure to.
-    if text.contains("1-5") {
-      for length in 1..=5 {
-        expect app.after(Char(u8('0' + length))).game.wins_needed == length
-      }
-    }
-
-    if app.game.scene is :title | :score {
-      offer = if does_space_work and not app.game.is_paused { " (keys 1-5)" } else { "" }
-      expect text.lines()[2].trim() == "First to {app.game.wins_needed}{offer}"
-    }
-  })
 }

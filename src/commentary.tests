@@ -134,22 +134,6 @@ test "the caption names the last blow that sent the loser the way he went, or th
   }
 }
 
-test "the top line offers Space exactly while it does something" (seed: u64) {
-  var rng = random.new(seed), state = Game.new(), has_seen_champion = false
-  while not has_seen_champion or state.champion() is not none {
-    var pressed = copy state
-    pressed.proceed()
-    works = pressed.scene != state.scene or pressed.is_paused != state.is_paused
-    expect prompt(state).contains("Space") == works
-
-    has_seen_champion = has_seen_champion or state.champion() is not none
-    if rng.below(200) == 0 { state.pause() }
-    if rng.below(40) == 0 { state.proceed() }
-    state.tap(:red, :shove)
-    state.tick()
-  }
-}
-
 test "the ring catches a man who stands still, and not one who's still sliding from a shove" {
   (loser, winner) = each((Side.red, Side.blue), (:blue, :red))
   caught = "{loser.title} is caught by the closing ring."

@@ -1,5 +1,6 @@
 // The helpers for tests that play the game by its keys, with no terminal.
 import colors { ColorSupport }
+import random
 import ./action { Move, tick }
 import ./app { App }
 import ./commentary
@@ -64,6 +65,35 @@ pub fn Screen.win(edit self, side: Side, bouts: Int = 1) {
 pub fn Screen.linger(edit self) {
   @wait_for(:score)
   @wait(3s)
+}
+
+// Plays for a minute. Red holds W, and now and then somebody presses Esc, Space or a digit. `check`
+// gets the game at every tick, and how long it has been paused, if it is.
+pub fn play_at_random(seed: u64, check: fn(Screen, Duration?)) {
+  var rng = random.new(seed), screen = Screen.new(), paused_at: Duration? = none
+  while screen.elapsed < 1m {
+    screen.press("w")
+    if rng.below(60) == 0 { screen.press("{1 + rng.below(5)}") }
+    if rng.below(60) == 0 {
+      screen.press(" ")
+      paused_at = none
+    }
+
+    if rng.below(100) == 0 {
+      screen.app.press(:escape)
+      paused_at = paused_at else screen.elapsed
+    }
+
+    check(screen, paused_at.map(start => screen.elapsed - start))
+    screen.wait(tick)
+  }
+}
+
+// What a key would do, without pressing it.
+pub fn Screen.if_pressed(self, typed: Char) -> App {
+  var app = copy @app
+  app.press(:char(typed))
+  app
 }
 
 // Places to start from
