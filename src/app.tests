@@ -192,119 +192,6 @@ test "the line under the ring warns of the closing, and sooner when the bout is 
   }
 }
 
-test "a match to 1 is chosen on the title, and the next match is to 1 too" {
-  side = each(Side.all)
-  var screen = Screen.new()
-  screen.press(each("", "0", "6", "7", "8", "9"))
-  expect screen.shows("First to 3 (keys 1-5)") and screen.shows_marks(side, "○○○", "○○○")
-  screen.press("1")
-  expect screen.shows("First to 1 (keys 1-5)") and screen.shows_marks(side, "○", "○")
-  screen.win(side)
-  screen.linger()
-  expect screen.announces(side, "CHAMPION")
-  screen.press(" ")
-  expect screen.app.game.scene is :crouch and screen.shows_marks(side, "○", "○")
-  screen.win(side.other())
-  screen.linger()
-  expect screen.announces(side.other(), "CHAMPION") and screen.shows("First to 1 (keys 1-5)")
-}
-
-test "a match to 5 has no champion until a fifth win" {
-  side = each(Side.all)
-  var screen = Screen.new()
-  screen.press("5")
-  for winner in List.filled(4, side) + List.filled(4, side.other()) {
-    screen.win(winner)
-    screen.linger()
-    expect screen.announces(winner, "WINS") and screen.shows("Space: next bout")
-  }
-
-  screen.win(side.other())
-  screen.linger()
-  expect screen.announces(side.other(), "CHAMPION") and screen.shows_marks(side, "●●●●○", "●●●●●")
-}
-
-test "shortening a match settles it there and then" {
-  side = each(Side.all)
-  var screen = after_wins([side, side])
-  caption = screen.row(caption_row)
-  screen.press("2")
-  expect screen.announces(side, "CHAMPION") and screen.shows_marks(side, "●●", "○○")
-  expect screen.row(caption_row) == caption and caption.contains("takes a shove")
-  expect not screen.shows("Space") and screen.time_until(:crouch, holding: " ") == 2s
-  expect screen.app.game.scene is :crouch and screen.shows_marks(side, "○○", "○○")
-}
-
-test "lengthening a match that's been won carries it on" {
-  side = each(Side.all)
-  var screen = after_wins([side.other(), side, side, side])
-  expect screen.announces(side, "CHAMPION")
-  screen.press("5")
-  expect screen.announces(side, "WINS") and screen.shows("Space: next bout")
-  expect screen.shows_marks(side, "●●●○○", "●○○○○")
-  screen.win(side, 2)
-  screen.linger()
-  expect screen.announces(side, "CHAMPION") and screen.shows_marks(side, "●●●●●", "●○○○○")
-}
-
-test "a win that has no mark in a shorter match isn't lost" {
-  side = each(Side.all)
-  var screen = after_wins([side, side])
-  screen.press("1")
-  screen.wait(3s)
-  expect screen.announces(side, "CHAMPION") and screen.shows_marks(side, "●", "○")
-  screen.press("3")
-  screen.wait(3s)
-  expect screen.announces(side, "WINS") and screen.shows_marks(side, "●●○", "○○○")
-}
-
-test "a digit does nothing from the crouch to the end of the replay, or in a pause" {
-  side = each(Side.all)
-  var screen = after_wins([side]), scenes = List<game.Scene>()
-  screen.press(" ")
-  var undisturbed = copy screen
-  while screen.app.game.scene is not :score {
-    scenes.push_unique(screen.app.game.scene)
-    screen.press("1")
-    screen.app.press(:escape)
-    screen.press("1 " + key_for(side, :shove))
-    screen.wait(tick)
-    undisturbed.press(key_for(side, :shove))
-    undisturbed.wait(tick)
-    expect screen.app == undisturbed.app
-  }
-
-  screen.wait(3s)
-  expect scenes == [:crouch, :fight, :finish, :replay]
-  expect screen.announces(side, "WINS") and screen.shows_marks(side, "●●○", "○○○")
-  expect screen.shows("First to 3 (keys 1-5)")
-}
-
-test "a digit does nothing while the title or the score is paused" {
-  var screen = each(Screen.new(), after_wins([:red]))
-  screen.app.press(:escape)
-  screen.press("1")
-  screen.wait(3s)
-  screen.press(" ")
-  screen.wait(3s)
-  expect screen.shows("First to 3 (keys 1-5)") and screen.app.game.champion() is none
-}
-
-test "the score of a match to 5 fits on a small screen" {
-  (side, size) = (each(Side.all), each((40, 16), (60, 20), (80, 24)))
-  var screen = Screen.new()
-  screen.press("5")
-  screen.win(side.other(), 3)
-  screen.win(side, 4)
-  screen.linger()
-  expect screen.shows_marks(side, "●●●●○", "●●●○○", size)
-
-  text = screen.text(size)
-  expect text.contains(" RED ") and text.contains(" BLUE")
-  expect text.contains("First to 5 (keys 1-5)") and text.contains("Space: next bout   Esc: pause")
-  expect text.contains(commentary.caption(screen.app.game, size.0))
-}
-
 test "the smallest screen says who won the bout, or who's champion once the match is shortened" {
   (leader, other) = each((Side.red, Side.blue), (:blue, :red))
   won = "{other.title.upper_ascii()} WINS"

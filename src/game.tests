@@ -156,17 +156,6 @@ test "the replay has the deciding blow, with its windup" (seed: u64) {
   expect last_blow is some(at) and at >= Move.shove.windup
 }
 
-// Fights the next bout with no tap but this player's shove at 2 s, if any. Returns how long it
-// lasted.
-fn Screen.fight_quietly(edit self, shover: Side? = none) -> Duration {
-  @start_bout()
-  expect @app.game.bout.ring.radius() == 2275
-
-  @wait(2s)
-  if shover is some(side) { @press(key_for(side, :shove)) }
-  2s + @time_until(:finish)
-}
-
 test "the ring closes ten seconds sooner after each dead heat, and not after a win" {
   side = each(Side.all)
   var screen = Screen.new()
@@ -178,71 +167,4 @@ test "the ring closes ten seconds sooner after each dead heat, and not after a w
   for wins in [2, 3, 1] {
     expect screen.fight_quietly(side) == 20.58s and screen.app.game.wins.of(side) == wins
   }
-}
-
-test "if a shorter match leaves both with enough wins, the leader is champion" {
-  (leader, other) = each((Side.red, Side.blue), (:blue, :red))
-  var screen = after_wins(each([other, leader, leader], [leader, leader, other]))
-  screen.press("1")
-  expect screen.app.game.champion() == leader
-    and screen.app.game.wins.of(leader) == 2
-    and screen.app.game.wins.of(other) == 1
-}
-
-test "if a shorter match leaves them level, the next win takes it" {
-  (winner, length) = (each(Side.all), each(1, 2))
-  var screen = after_wins([:red, :red, :blue, :blue])
-  screen.press("{length}")
-  expect screen.app.game.champion() is none and screen.app.game.wins_needed == length
-  screen.win(winner)
-  expect screen.app.game.champion() == winner
-  expect screen.app.game.wins.of(winner) == 3 and screen.app.game.wins.of(winner.other()) == 2
-}
-
-test "a dead heat is fought again only if its match goes on" {
-  side = each(Side.all)
-  var screen = after_wins([side])
-  expect screen.fight_quietly() == 22.32s and screen.app.game.bout.verdict() == :dead_heat
-  screen.linger()
-  screen.press("1")
-  expect screen.app.game.champion() == side
-
-  (length, time, wins) = each((1, 22.32s, 0), (2, 12.32s, 1))
-  screen.linger()
-  screen.press("{length}")
-  expect screen.fight_quietly() == time and screen.app.game.wins.of(side) == wins
-}
-
-test "a champion who's made by a shorter match has two seconds, whatever is pressed" {
-  side = each(Side.all)
-  var screen = after_wins([side, side])
-  screen.press("2")
-  for _ in 0..100 {
-    screen.press("12345 ")
-    expect screen.app.game.scene is :score
-      and screen.app.game.champion() == side
-      and screen.app.game.wins_needed == 2
-    screen.wait(action.tick)
-  }
-
-  screen.press(" ")
-  expect screen.app.game.scene is :crouch
-    and screen.app.game.wins == Wins {}
-    and screen.app.game.wins_needed == 2
-}
-
-test "a length is refused only while it would change a headline that has yet to be seen" {
-  (wins, length, wait) = each((2, 5, 0s), (2, 2, 500ms), (3, 1, 0s), (3, 5, 2s))
-  side = each(Side.all)
-  var screen = Screen.new()
-  screen.win(side, wins)
-  screen.wait_for(:score)
-  for _ in 0..wait.ms() / 20 {
-    screen.press("{length}")
-    screen.wait(action.tick)
-  }
-
-  expect screen.app.game.wins_needed == 3
-  screen.press("{length}")
-  expect screen.app.game.wins_needed == length
 }

@@ -61,6 +61,17 @@ pub fn Screen.win(edit self, side: Side, bouts: Int = 1) {
   }
 }
 
+// Fights the next bout with no tap but this player's shove at 2 s, if any. Returns how long it
+// lasted.
+pub fn Screen.fight_quietly(edit self, shover: Side? = none) -> Duration {
+  @start_bout()
+  expect @app.game.bout.ring.radius() == 2275
+
+  @wait(2s)
+  if shover is some(side) { @press(key_for(side, :shove)) }
+  2s + @time_until(:finish)
+}
+
 // Watches the replay, and leaves the score up until every wait is over.
 pub fn Screen.linger(edit self) {
   @wait_for(:score)
