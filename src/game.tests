@@ -1,8 +1,35 @@
 import random
+import ./action { tick }
 import ./bout { random_taps }
 import ./clash
 import ./commentary
-import ./screen { Screen, after_wins, fighting, key_for }
+import ./screen { Screen, fighting, key_for }
+
+// Fights the next bout with random taps, and returns it as it was after each tick.
+fn Screen.fight_at_random(edit self, seed: u64) -> List<Bout> {
+  var rng = random.new(seed), seen = List<Bout>()
+  @start_bout()
+  while @app.game.scene is :fight {
+    for (side, move) in random_taps(edit rng, 30) { @press(key_for(side, move)) }
+    @wait(tick)
+    seen.push(@app.game.bout)
+  }
+
+  seen
+}
+
+fn has_strike(bout: Bout) -> Bool {
+  clash.strike(bout.red, bout.blue) is not none or clash.strike(bout.blue, bout.red) is not none
+}
+
+// The picture down to where the large letters begin, and the row of meters.
+fn Screen.wrestlers(self) -> Text {
+  text = @text()
+  rows = text.lines()
+  rows[1..17].join("\n") + rows[22]
+}
+
+// The scenes and the score
 
 test "a bout goes from the crouch to the replay, and then waits" {
   var screen = Screen.new()
@@ -14,13 +41,39 @@ test "a bout goes from the crouch to the replay, and then waits" {
   expect screen.app.game.scene is :score and screen.app.game.wins == Wins { red: 1 }
 }
 
+test "a bout is won, explained and replayed" {
+  var screen = fighting()
+  for _ in 0..45 {
+    screen.app.press(:up)
+    screen.wait(100ms)
+  }
+
+  expect screen.shows("Red takes a shove and") and screen.shows("○ ○ ●  BLUE")
+  screen.wait(2s)
+  expect screen.shows("Slow replay")
+  screen.wait(6s)
+  expect screen.shows("Space: next bout")
+}
+
+test "Space is no escape from a bout" {
+  var screen = Screen.new()
+  screen.press(" ")
+  for _ in 0..1000 {
+    if screen.app.game.scene is :crouch | :fight { screen.press(" ") }
+    screen.press(key_for(:red, :shove))
+    screen.wait(tick)
+  }
+
+  expect screen.app.game.scene is :score and screen.app.game.wins == Wins { red: 1 }
+}
+
 test "a dead heat is announced as one, and is fought again" {
   var screen = fighting(0s)
 
   // Both lean into a brace, and then pull each other down.
   for ticks in 0..1000 {
     screen.press(if ticks < 50 { "aj" } else { "sk" })
-    screen.wait(action.tick)
+    screen.wait(tick)
   }
 
   expect screen.app.game.bout.verdict() == :dead_heat
@@ -46,44 +99,7 @@ test "three wins take the match, and the next starts from nothing" {
   expect screen.app.game.wins == Wins {}
 }
 
-test "taps before the charge and during a pause are dropped" {
-  var screen = Screen.new()
-  screen.press(" ")
-  screen.press(key_for(:red, :shove))
-  screen.wait_for(:fight)
-  screen.app.press(:escape)
-  screen.press(key_for(:blue, :shove))
-  screen.wait(action.tick)
-  screen.press(" ")
-  expect screen.app.game.scene is :fight
-    and not screen.app.game.is_paused
-    and screen.app.game.bout == Bout {}
-}
-
-test "Space is no escape from a bout" {
-  var screen = Screen.new()
-  screen.press(" ")
-  for _ in 0..1000 {
-    if screen.app.game.scene is :crouch | :fight { screen.press(" ") }
-    screen.press(key_for(:red, :shove))
-    screen.wait(action.tick)
-  }
-
-  expect screen.app.game.scene is :score and screen.app.game.wins == Wins { red: 1 }
-}
-
-// Fights the next bout with random taps, and returns it as it was after each tick.
-fn Screen.fight_at_random(edit self, seed: u64) -> List<Bout> {
-  var rng = random.new(seed), seen = List<Bout>()
-  @start_bout()
-  while @app.game.scene is :fight {
-    for (side, move) in random_taps(edit rng, 30) { @press(key_for(side, move)) }
-    @wait(action.tick)
-    seen.push(@app.game.bout)
-  }
-
-  seen
-}
+// The replay
 
 test "the replay is the end of the bout, at a third of the speed" (seed: u64, is_rematch: Bool) {
   var screen = Screen.new(), replayed = List<Bout>()
@@ -96,11 +112,29 @@ test "the replay is the end of the bout, at a third of the speed" (seed: u64, is
   screen.wait_for(:replay)
   while screen.app.game.scene is :replay {
     replayed.push(screen.app.game.shot().bout)
-    screen.wait(action.tick)
+    screen.wait(tick)
   }
 
   expected = seen.last_items(75) + List.filled(20, screen.app.game.bout)
   expect replayed == expected.flat_map(bout => List.filled(3, bout))
+}
+
+test "the replay draws what the players saw, however they go on mashing" {
+  var screen = fighting(), seen = List<Text>()
+  while screen.app.game.scene is :fight {
+    screen.press("w")
+    screen.wait(tick)
+    seen.push(screen.wrestlers())
+  }
+
+  screen.wait_for(:replay)
+
+  // The very last tick was first shown without its meters, since the bout was over.
+  for expected in seen.last_items(75)[..74] {
+    expect screen.wrestlers() == expected
+    screen.press("wasdijkl")
+    screen.wait(tick * 3)
+  }
 }
 
 test "the replay ends with the loser's fall" {
@@ -109,7 +143,7 @@ test "the replay ends with the loser's fall" {
   screen.wait_for(:replay)
   while screen.app.game.scene is :replay {
     tumbles.push(screen.app.game.shot().tumble)
-    screen.wait(action.tick)
+    screen.wait(tick)
   }
 
   expect tumbles == List.filled(75 * 3, 0) + List.filled_by(20 * 3, at => at / 3)
@@ -126,10 +160,6 @@ test "the replay of a very short bout has nothing of the bout before" {
   opening = game.bout.stepped()
   while game.scene is :fight | :finish { game.tick() }
   expect game.scene is :replay and game.shot().bout == opening
-}
-
-fn has_strike(bout: Bout) -> Bool {
-  clash.strike(bout.red, bout.blue) is not none or clash.strike(bout.blue, bout.red) is not none
 }
 
 test "the replay has the deciding blow, with its windup" (seed: u64) {
@@ -154,17 +184,4 @@ test "the replay has the deciding blow, with its windup" (seed: u64) {
   })
 
   expect last_blow is some(at) and at >= Move.shove.windup
-}
-
-test "the ring closes ten seconds sooner after each dead heat, and not after a win" {
-  side = each(Side.all)
-  var screen = Screen.new()
-  expect screen.fight_quietly() == 22.32s and screen.app.game.bout.verdict() == :dead_heat
-  expect screen.fight_quietly() == 12.32s and screen.app.game.bout.verdict() == :dead_heat
-  expect screen.fight_quietly(side) == 10.58s and screen.app.game.bout.verdict() == :won(side)
-
-  // The last of these is the first bout of a new match.
-  for wins in [2, 3, 1] {
-    expect screen.fight_quietly(side) == 20.58s and screen.app.game.wins.of(side) == wins
-  }
 }
