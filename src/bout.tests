@@ -177,142 +177,6 @@ test "whatever is tapped, the two never pass each other without a stumble" (step
   }
 }
 
-// Ways to play. `answers_shoves` taps a fifth of a second after it sees one wind up, and shoves
-// a man who stumbles.
-type Player = idles | mashes(Move) | answers_shoves(Move) | waits_out_sidesteps
-
-fn Player.choice(self, opponent: Wrestler) -> Move? {
-  sees_shove = opponent.action.stance == :windup(:shove) and opponent.action.age == 10
-  match self {
-    :idles => none
-    :mashes(move) => move
-    :waits_out_sidesteps => if opponent.action.stance == :active(:sidestep) { :shove } else { none }
-    :answers_shoves(_) if opponent.action.stance is :stumble => :shove
-    :answers_shoves(move) => if sees_shove { move } else { none }
-  }
-}
-
-// The verdict after at most twenty seconds.
-fn fight(red: Player, blue: Player) -> Verdict? {
-  var bout = Bout {}
-  for _ in 0..1000 {
-    if red.choice(bout.blue) is some(move) { bout = bout.tapped(:red, move) }
-    if blue.choice(bout.red) is some(move) { bout = bout.tapped(:blue, move) }
-    bout = bout.after(1)
-  }
-
-  bout.verdict()
-}
-
-test "no one key wins by being held down" {
-  expect fight(:mashes(:shove), :idles) == :won(:red)
-  expect fight(:mashes(:shove), :answers_shoves(each(Move.brace, Move.sidestep))) == :won(:blue)
-  expect fight(:mashes(:pull), :mashes(:shove)) == :won(:blue)
-  expect fight(:mashes(:brace), :mashes(:pull)) == :won(:blue)
-  expect fight(:mashes(:sidestep), :waits_out_sidesteps) == :won(:blue)
-}
-
-// One player holds a key, which repeats `per_second` times a second. The other taps `answer` once
-// for each windup that he sees, `delay()` ticks after it began, unless that's none. Returns the
-// verdict after at most twenty seconds.
-fn fight_held_key(
-  holder: Side,
-  held: Move,
-  answer: Move,
-  delay: fn() -> Int?,
-  per_second: Int = 25,
-  start: Bout = Bout {},
-) -> Verdict? {
-  var bout = start, answers_at: Int? = none
-  for now in 0..1000 {
-    if now * per_second % 50 < per_second { bout = bout.tapped(holder, held) }
-
-    seen = bout.wrestler(holder).action
-    if seen.stance == :windup(held) and seen.age == 0 {
-      answers_at = delay().map(ticks => now + ticks)
-    }
-
-    if answers_at == now { bout = bout.tapped(holder.other(), answer) }
-    bout = bout.after(1)
-  }
-
-  bout.verdict()
-}
-
-// What beats a key that's held from the charge, and how many ticks into its windup the tap may
-// come.
-table Counter | held: Move | answer: Move | quickest: Int | slowest: Int {
-  block_shove | :shove     | :brace       | 0             | 18
-  dodge_shove | :shove     | :sidestep    | 6             | 18
-  to_pull     | :pull      | :shove       | 6             | 20
-  to_brace    | :brace     | :pull        | 6             | 20
-  to_sidestep | :sidestep  | :pull        | 8             | 20
-}
-
-test "each held key loses to a player whose timing varies from tap to tap" (seed: u64) {
-  start = each(Bout {}, refought)
-  var rng = random.new(seed)
-  for counter in Counter.all {
-    holder = Side.all[rng.below(2)]
-    spread = counter.slowest - counter.quickest + 1
-    verdict = fight_held_key(
-      holder,
-      counter.held,
-      counter.answer,
-      () => counter.quickest + rng.below(spread),
-      start: start,
-    )
-    expect verdict == :won(holder.other())
-  }
-}
-
-test "each held key loses to a player who swings between any two timings" {
-  counter = each(Counter.all)
-  for early in counter.quickest..=counter.slowest {
-    for late in early..=counter.slowest {
-      var taps = 0
-      verdict = fight_held_key(:red, counter.held, counter.answer, () => {
-        taps += 1
-        if taps % 2 == 0 { early } else { late }
-      })
-
-      expect verdict == :won(:blue)
-    }
-  }
-}
-
-test "one late brace doesn't lose the bout to a held shove" {
-  late_tap = each(1..=6)
-  var taps = 0
-  verdict = fight_held_key(:red, :shove, :brace, () => {
-    taps += 1
-    if taps == late_tap { 24 } else { 10 }
-  })
-
-  expect verdict == :won(:blue)
-}
-
-test "a held shove loses to a brace or a sidestep that comes 200 to 340 ms into each windup" {
-  holder = each(Side.all)
-  answer = each(Move.brace, Move.sidestep)
-  per_second = each(25, 6)
-  start = each(Bout {}, refought)
-  var rng = random.new(1), wins = 0
-  for _ in 0..100 {
-    verdict = fight_held_key(holder, :shove, answer, () => 10 + rng.below(8), per_second, start)
-    if verdict == :won(holder.other()) { wins += 1 }
-  }
-
-  expect wins == 100
-}
-
-test "a held shove beats a man who does nothing, within ten seconds" {
-  holder = each(Side.all)
-  var bout = Bout {}
-  for _ in 0..500 { bout = bout.tapped(holder, :shove).after(1) }
-  expect bout.verdict() == :won(holder)
-}
-
 test "one shove from a rested man lands after 320 ms, and drives the other 440 mm" {
   shoving = Bout {}.after(150).tapped(:red, :shove)
   expect shoving.after(15).blue == standing(-450)
@@ -320,31 +184,6 @@ test "one shove from a rested man lands after 320 ms, and drives the other 440 m
   landed = shoving.after(16)
   expect landed.blue.slide == -440 and landed.blue.sway == -264
   expect landed.red.slide == 330 and landed.red.sway == 300
-}
-
-type TapsPerSecond = Int where 5 <= it <= 50
-
-// This takes its pace from people, and not from the game: they answer in 200 to 340 ms.
-test "whichever key is held or mashed, some one answer at an ordinary pace keeps beating it" (
-  holder: Side,
-  per_second: TapsPerSecond,
-  seed: u64,
-) {
-  set_time_limit(120s)
-  start = each(Bout {}, refought)
-  var rng = random.new(seed)
-  for held in Move.all {
-    answers = Move.all.filter(answer => {
-      verdicts = List.filled_by(5, _ => {
-        fight_held_key(holder, held, answer, () => 10 + rng.below(8), per_second, start)
-      })
-
-      verdicts.all(verdict => verdict == :won(holder.other()))
-    })
-
-    expect not answers.is_empty()
-    if held is :shove { expect answers.has(:brace) and answers.has(:sidestep) }
-  }
 }
 
 test "a man stumbles further for each shove that he has strung together" {
@@ -359,17 +198,6 @@ test "a man stumbles further for each shove that he has strung together" {
   }
 
   expect runs == [1100, 1600, 2100]
-}
-
-test "a held sidestep loses to a shove at every second windup, even from the straw" (seed: u64) {
-  var rng = random.new(seed), windups = 0
-  start = Bout { ..squared_up(rng.below(1376)), ring: each(Ring {}, refought.ring) }
-  verdict = fight_held_key(:red, :sidestep, :shove, () => {
-    windups += 1
-    if windups % 2 == 1 { 10 + rng.below(8) } else { none }
-  }, start: start)
-
-  expect verdict == :won(:blue)
 }
 
 // This player's stumble has 200 ms to go, with his middle 4 mm inside the straw behind him and the
@@ -518,51 +346,185 @@ test "two men who have no room stay overlapped" {
   expect bout.verdict() is none and bout.red == standing(-200) and bout.blue == bout.red
 }
 
-// README.md's answers to a held key. The first windup is answered, and then one in every `period`.
-table Advice  | held: Move | answer: Move | period: Int {
-  block_shove | :shove     | :brace       | 1
-  dodge_shove | :shove     | :sidestep    | 1
-  to_pull     | :pull      | :shove       | 1
-  to_brace    | :brace     | :pull        | 1
-  to_sidestep | :sidestep  | :shove       | 2
+// A held key loses
+
+// One player holds a key from `start` on, and it repeats `per_second` times a second.
+data Hold { move: Move, side: Side = :red, per_second: Int = 25, start: Bout = Bout {} }
+
+// The bout at its verdict. At each tick, `friend` sees what the holder is doing, and may tap.
+fn Hold.fought(self, friend: fn(Action) -> Move?) -> Bout {
+  var bout = @start, now = 0
+  while bout.verdict() is none {
+    if now * @per_second % 50 < @per_second { bout = bout.tapped(@side, @move) }
+    if friend(bout.wrestler(@side).action) is some(move) { bout = bout.tapped(@side.other(), move) }
+    bout = bout.stepped()
+    now += 1
+  }
+
+  bout
 }
 
-// One player holds a key from `start` on, and the other follows the advice at an ordinary pace.
-fn Advice.wins(
-  self,
-  start: Bout,
-  holder: Side,
-  edit rng: random.Rng,
-  per_second: Int = 25,
-) -> Bool {
-  var windups = 0
-  verdict = fight_held_key(holder, @held, @answer, () => {
-    is_answered = windups % @period == 0
-    windups += 1
-    if is_answered { 10 + rng.below(8) } else { none }
-  }, per_second, start)
+// Whether he loses to a friend who answers his first windup, and then one in every `period`. The
+// friend's nth tap comes `delay(n)` ticks into the windup.
+fn Hold.loses_to(self, answer: Move, period: Int, delay: fn(Int) -> Int) -> Bool {
+  var now = 0, windups = 0, answers_at: Int? = none
+  end = @fought(seen => {
+    now += 1
+    if seen.stance == :windup(@move) and seen.age == 0 {
+      answers_at = if windups % period == 0 { now + delay(windups / period + 1) } else { none }
+      windups += 1
+    }
 
-  verdict == :won(holder.other())
+    if answers_at == now { answer } else { none }
+  })
+
+  end.verdict() == :won(@side.other())
+}
+
+// The same at an ordinary pace. That's taken from people, and not from the game: they answer in 200
+// to 340 ms.
+fn Hold.loses_at_ordinary_pace(self, answer: Move, period: Int, edit rng: random.Rng) -> Bool {
+  @loses_to(answer, period, _ => 10 + rng.below(8))
+}
+
+// What beats each held key. If it's held from the charge, the tap may come from `quickest` to
+// `slowest` ticks into the windup.
+table Answer       | held: Move | move: Move | period: Int | quickest: Int | slowest: Int {
+  block_a_shove    | :shove     | :brace     | 1           | 0             | 18
+  dodge_a_shove    | :shove     | :sidestep  | 1           | 6             | 18
+  shove_a_pull     | :pull      | :shove     | 1           | 6             | 20
+  pull_a_brace     | :brace     | :pull      | 1           | 6             | 20
+  pull_a_sidestep  | :sidestep  | :pull      | 1           | 8             | 20
+  shove_a_sidestep | :sidestep  | :shove     | 2           | 10            | 17
+}
+
+// README.md's answers. Pulls beat a sidestep that's held from the charge, but not one that's held
+// late, since they cost ground that the closing ring doesn't leave.
+const advised = Answer.all.filter(answer => answer is not :pull_a_sidestep)
+
+type TapsPerSecond = Int where 5 <= it <= 50
+
+test "a held shove beats a man who does nothing, within ten seconds" {
+  (side, start) = (each(Side.all), each(Bout {}, Bout {}.at(20s)))
+  end = Hold { move: :shove, side, per_second: each(25, 50), start }.fought(_ => none)
+  expect end.verdict() == :won(side) and end.clock() - start.clock() <= 10s
+}
+
+test "a held pull or brace loses to a friend who just holds the answer" {
+  answer = each(Answer.shove_a_pull, Answer.pull_a_brace)
+  expect Hold { move: answer.held, per_second: 50 }.fought(_ => answer.move).verdict()
+    == :won(:blue)
+}
+
+test "a held shove loses to a friend who defends after 200 ms, and shoves a man who stumbles" {
+  defence = each(Move.brace, Move.sidestep)
+  end = Hold { move: :shove, per_second: 50 }.fought(seen => match seen.stance {
+    :windup(:shove) if seen.age == 10 => defence
+    :stumble => :shove
+    else => none
+  })
+
+  expect end.verdict() == :won(:blue)
+}
+
+test "a held sidestep loses to a friend who taps his shove while the sidestep is up" {
+  end = Hold { move: :sidestep, per_second: 50 }.fought(
+    seen => if seen.stance == :active(:sidestep) { :shove } else { none }
+  )
+  expect end.verdict() == :won(:blue)
+}
+
+test "each held key loses to a player whose timing varies from tap to tap" (seed: u64) {
+  start = each(Bout {}, refought)
+  var rng = random.new(seed)
+  for answer in Answer.all {
+    hold = Hold { move: answer.held, side: Side.all[rng.below(2)], start }
+    spread = answer.slowest - answer.quickest + 1
+    expect hold.loses_to(answer.move, answer.period, _ => answer.quickest + rng.below(spread))
+  }
+}
+
+test "each held key loses to a player who swings between any two timings" {
+  answer = each(Answer.all)
+  hold = Hold { move: answer.held }
+  for early in answer.quickest..=answer.slowest {
+    for late in early..=answer.slowest {
+      expect hold.loses_to(answer.move, answer.period, tap => if tap % 2 == 0 {
+        early
+      } else {
+        late
+      })
+    }
+  }
+}
+
+test "one late brace doesn't lose the bout to a held shove" {
+  late_tap = each(1..=6)
+  expect Hold { move: :shove }.loses_to(:brace, 1, tap => if tap == late_tap { 24 } else { 10 })
+}
+
+test "a held shove loses to a brace or a sidestep that comes 200 to 340 ms into each windup" {
+  hold = Hold {
+    move: :shove,
+    side: each(Side.all),
+    per_second: each(25, 6),
+    start: each(Bout {}, refought),
+  }
+
+  defence = each(Move.brace, Move.sidestep)
+  var rng = random.new(1)
+  for _ in 0..100 { expect hold.loses_at_ordinary_pace(defence, 1, edit rng) }
+}
+
+// This doesn't go by the table of answers, but searches all four moves.
+test "whichever key is held or mashed, some one answer at an ordinary pace keeps beating it" (
+  side: Side,
+  per_second: TapsPerSecond,
+  seed: u64,
+) {
+  set_time_limit(120s)
+  start = each(Bout {}, refought)
+  var rng = random.new(seed)
+  for move in Move.all {
+    hold = Hold { move, side, per_second, start }
+    answers = Move.all.filter(answer => {
+      List.filled_by(5, _ => hold.loses_at_ordinary_pace(answer, 1, edit rng)).all(won => won)
+    })
+
+    expect not answers.is_empty()
+    if move is :shove { expect answers.has(:brace) and answers.has(:sidestep) }
+  }
+}
+
+test "a held sidestep loses to a shove at every second windup, even from the straw" (seed: u64) {
+  var rng = random.new(seed)
+  start = Bout { ..squared_up(rng.below(1376)), ring: each(Ring {}, refought.ring) }
+  expect Hold { move: :sidestep, start }.loses_at_ordinary_pace(:shove, 2, edit rng)
 }
 
 test "the answer to a held sidestep wins late in a bout too" {
-  holder = each(Side.all)
+  side = each(Side.all)
   start = each(
     [2s, 13.5s, 14s, 16s, 18s].map(time => Bout {}.at(time))
       + [2s, 4s, 6s, 8s].map(time => refought.at(time))
   )
 
+  hold = Hold { move: :sidestep, side, start }
   var rng = random.new(1)
-  for _ in 0..50 { expect Advice.to_sidestep.wins(start, holder, edit rng) }
+  for _ in 0..50 { expect hold.loses_at_ordinary_pace(:shove, 2, edit rng) }
 }
 
 test "each answer beats a key that's first held at any tick up to 18 seconds, or 8 if fought again" {
   set_time_limit(120s)
-  advice = each(Advice.all)
+  answer = each(advised)
   (opening, limit) = each((Bout {}, 18s), (refought, 8s))
   var start = opening, rng = random.new(1), lost_from = List<Duration>()
   while start.clock() <= limit {
-    if not advice.wins(start, Side.all[rng.below(2)], edit rng) { lost_from.push(start.clock()) }
+    hold = Hold { move: answer.held, side: Side.all[rng.below(2)], start }
+    if not hold.loses_at_ordinary_pace(answer.move, answer.period, edit rng) {
+      lost_from.push(start.clock())
+    }
+
     start = start.stepped()
   }
 
@@ -573,17 +535,15 @@ type TicksEarly = Int where 0 <= it <= 400
 
 test "each answer wins near that limit, however fast the key repeats and the answers come" (
   early: TicksEarly,
-  holder: Side,
+  side: Side,
   per_second: TapsPerSecond,
   seed: u64,
 ) {
   var rng = random.new(seed)
   for start in [Bout {}.at(18s - 20ms * early), refought.at(8s - 20ms * early)] {
-    for advice in Advice.all { expect advice.wins(start, holder, edit rng, per_second) }
+    for answer in advised {
+      hold = Hold { move: answer.held, side, per_second, start }
+      expect hold.loses_at_ordinary_pace(answer.move, answer.period, edit rng)
+    }
   }
-}
-
-test "a shove that's first held at 20 seconds beats a man who does nothing" {
-  holder = each(Side.all)
-  expect fight_held_key(holder, :shove, :brace, () => none, start: Bout {}.at(20s)) == :won(holder)
 }
