@@ -32,8 +32,16 @@ fn Bout.after(self, ticks: Int) -> Bout {
   bout
 }
 
-test "the opening charge ends chest to chest in the middle, where they stay" {
-  bout = Bout {}.after(each(100, 5000))
+// The bout this long after the start of the charge, or as it was when it ended.
+fn Bout.at(self, time: Duration) -> Bout { @after(time.ms() / 20 - @ring.age) }
+
+fn Bout.clock(self) -> Duration { 20ms * @ring.age }
+
+// The charge, and standing still
+
+test "the opening charge ends chest to chest in the middle, where they stay until the straw comes" {
+  bout = Bout {}.at(each(2s, 22.3s))
+  expect bout.verdict() is none
   expect bout.red.position == -450 and bout.red.lean == 0 and bout.red.action.stance is :ready
   expect bout.blue == bout.red
 }
@@ -48,6 +56,8 @@ test "wrestlers who are left alone close in and stand up straight" {
   expect gap(bout.red, bout.blue) == wrestler.contact_gap
   expect bout.red.lean == 0 and bout.blue.lean == 0
 }
+
+// The verdict
 
 test "standing on the straw is still in, and a step past it is out" {
   expect Bout { red: standing(-2275) }.verdict() is none
@@ -65,6 +75,8 @@ test "it's a dead heat if one falls as the other steps out" {
   expect Bout { red: standing(1400, lean: 1000), blue: standing(-2300) }.verdict() == :dead_heat
 }
 
+// Blows
+
 // Red shoves, and Blue answers this many ticks later. Returns the bout once the blows have acted.
 fn Bout.shove_answered(self, answer: Move, delay: Int) -> Bout {
   @tapped(:red, :shove).after(delay).tapped(:blue, answer).after(38 - delay)
@@ -74,6 +86,15 @@ test "a shove drives a man back onto his heels, and tips the shover forward" {
   bout = squared_up().tapped(:red, :shove).after(28)
   expect bout.blue.position < -750 and bout.blue.lean < -50
   expect bout.red.position > -250 and bout.red.lean > 200
+}
+
+test "one shove from a rested man lands after 320 ms, and drives the other 440 mm" {
+  shoving = Bout {}.after(150).tapped(:red, :shove)
+  expect shoving.after(15).blue == standing(-450)
+
+  landed = shoving.after(16)
+  expect landed.blue.slide == -440 and landed.blue.sway == -264
+  expect landed.red.slide == 330 and landed.red.sway == 300
 }
 
 test "a shove is harder with more weight behind it" {
@@ -118,6 +139,27 @@ test "a hard shove into a sidestep goes over the straw, where a light one stops 
   expect squared_up(500).shove_answered(:sidestep, 8).after(50).verdict() is none
   bout = squared_up(500, red_lean: 450).shove_answered(:sidestep, 8).after(50)
   expect bout.verdict() == :won(:blue) and bout.red.is_out(bout.ring)
+}
+
+test "a shove into a sidestep loses the bout just when the stumble itself passes the straw" {
+  // A rested, upright man runs 1,100 mm.
+  position = each(1100..1200)
+  bout = squared_up(position).shove_answered(:sidestep, 8).after(100)
+  expect bout.verdict() == if position + 1100 > 2275 { some(:won(:blue)) } else { none }
+}
+
+test "a man stumbles further for each shove that he has strung together" {
+  var bout = squared_up(), runs = List<Int>()
+  for _ in 0..3 {
+    // Each shove is from the same spot, but he keeps his breath as it is.
+    bout = Bout { ..squared_up(), red: Wrestler { ..standing(-450), action: bout.red.action } }
+    bout = bout.tapped(:red, :shove).after(10).tapped(:blue, :sidestep)
+    while bout.red.action.stance is not :stumble { bout = bout.stepped() }
+    runs.push(bout.red.slide)
+    while bout.red.action.stance is :stumble { bout = bout.stepped() }
+  }
+
+  expect runs == [1100, 1600, 2100]
 }
 
 test "a sidestep that's too early is caught in its recovery" {
@@ -177,28 +219,7 @@ test "whatever is tapped, the two never pass each other without a stumble" (step
   }
 }
 
-test "one shove from a rested man lands after 320 ms, and drives the other 440 mm" {
-  shoving = Bout {}.after(150).tapped(:red, :shove)
-  expect shoving.after(15).blue == standing(-450)
-
-  landed = shoving.after(16)
-  expect landed.blue.slide == -440 and landed.blue.sway == -264
-  expect landed.red.slide == 330 and landed.red.sway == 300
-}
-
-test "a man stumbles further for each shove that he has strung together" {
-  var bout = squared_up(), runs = List<Int>()
-  for _ in 0..3 {
-    // Each shove is from the same spot, but he keeps his breath as it is.
-    bout = Bout { ..squared_up(), red: Wrestler { ..standing(-450), action: bout.red.action } }
-    bout = bout.tapped(:red, :shove).after(10).tapped(:blue, :sidestep)
-    while bout.red.action.stance is not :stumble { bout = bout.stepped() }
-    runs.push(bout.red.slide)
-    while bout.red.action.stance is :stumble { bout = bout.stepped() }
-  }
-
-  expect runs == [1100, 1600, 2100]
-}
+// Making room
 
 // This player's stumble has 200 ms to go, with his middle 4 mm inside the straw behind him and the
 // other's 799 mm away.
@@ -231,18 +252,37 @@ test "a man who was left on the straw is put out by a shove" {
   expect bout.verdict() == :won(side.other()) and bout.wrestler(side).is_out(bout.ring)
 }
 
-test "a shove into a sidestep loses the bout just when the stumble itself passes the straw" {
-  // A rested, upright man runs 1,100 mm.
-  position = each(1100..1200)
-  bout = squared_up(position).shove_answered(:sidestep, 8).after(100)
-  expect bout.verdict() == if position + 1100 > 2275 { some(:won(:blue)) } else { none }
-}
-
 test "making room doesn't use up the ground that a man needs to stop in" {
   (slide, verdict) = each<(Int, Verdict?)>((-4, none), (-5, :won(:blue)))
   parting = stumbled_to_the_straw(:red).after(10)
   expect Bout { ..parting, red: Wrestler { ..parting.red, slide } }.after(50).verdict() == verdict
 }
+
+// This player and the other stand at these positions, with the straw closing at this radius.
+fn closing_on(side: Side, position: Int, other_position: Int, radius: Int) -> Bout {
+  (red, blue) = if side is :red { (position, other_position) } else { (other_position, position) }
+  Bout { red: standing(red), blue: standing(blue), ring: Ring { age: 1205 - radius / 5 } }
+}
+
+test "a man who's near the oncoming straw gives no ground, and the other gives it all" {
+  side = each(Side.all)
+  parted = closing_on(side, -1400, 600, radius: 1500).stepped()
+  expect parted.wrestler(side).position == -1400 and parted.wrestler(side.other()).position == 500
+  expect parted.after(19).verdict() is none and parted.after(20).verdict() == :won(side.other())
+}
+
+test "the 250 mm inside the straw stops being room at the straw's first step" {
+  (age, position) = each((749, -2050), (750, -2020))
+  parted = Bout { red: standing(-2000), blue: standing(1200), ring: Ring { age } }.stepped()
+  expect parted.red.position == position and gap(parted.red, parted.blue) == 900
+}
+
+test "two men who have no room stay overlapped" {
+  bout = closing_on(:red, -200, -200, radius: each(455, 230)).after(5)
+  expect bout.verdict() is none and bout.red == standing(-200) and bout.blue == bout.red
+}
+
+// The closing ring
 
 // The checksums were recorded from the game as it was before the ring could close.
 test "until the straw moves, bouts of random taps go as they always have" {
@@ -263,16 +303,13 @@ test "until the straw moves, bouts of random taps go as they always have" {
   expect checksum == expected
 }
 
-// The bout this long after the start of the charge, or as it was when it ended.
-fn Bout.at(self, time: Duration) -> Bout { @after(time.ms() / 20 - @ring.age) }
-
-fn Bout.clock(self) -> Duration { 20ms * @ring.age }
-
 test "two men who never tap are still in when the straw reaches them, and then go out together" {
   bout = Bout {}.at(22.3s)
   expect bout.ring.radius() == 450 and bout.verdict() is none
   expect bout.red == standing(-450) and bout.blue == standing(-450)
-  expect bout.stepped().verdict() == :dead_heat
+
+  end = bout.stepped()
+  expect end.verdict() == :dead_heat and end.red == bout.red and end.blue == bout.blue
 }
 
 test "the ground that one shove wins decides a bout in which nobody taps again" {
@@ -320,30 +357,6 @@ test "whichever keys the two hold, there's a verdict within 24.1 seconds, or 14.
   }
 
   expect bout.verdict() is not none
-}
-
-// This player and the other stand at these positions, with the straw closing at this radius.
-fn closing_on(side: Side, position: Int, other_position: Int, radius: Int) -> Bout {
-  (red, blue) = if side is :red { (position, other_position) } else { (other_position, position) }
-  Bout { red: standing(red), blue: standing(blue), ring: Ring { age: 1205 - radius / 5 } }
-}
-
-test "a man who's near the oncoming straw gives no ground, and the other gives it all" {
-  side = each(Side.all)
-  parted = closing_on(side, -1400, 600, radius: 1500).stepped()
-  expect parted.wrestler(side).position == -1400 and parted.wrestler(side.other()).position == 500
-  expect parted.after(19).verdict() is none and parted.after(20).verdict() == :won(side.other())
-}
-
-test "the 250 mm inside the straw stops being room at the straw's first step" {
-  (age, position) = each((749, -2050), (750, -2020))
-  parted = Bout { red: standing(-2000), blue: standing(1200), ring: Ring { age } }.stepped()
-  expect parted.red.position == position and gap(parted.red, parted.blue) == 900
-}
-
-test "two men who have no room stay overlapped" {
-  bout = closing_on(:red, -200, -200, radius: each(455, 230)).after(5)
-  expect bout.verdict() is none and bout.red == standing(-200) and bout.blue == bout.red
 }
 
 // A held key loses
