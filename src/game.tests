@@ -3,7 +3,7 @@ import ./action { tick }
 import ./bout { random_taps }
 import ./clash
 import ./commentary
-import ./screen { Screen, fighting, key_for }
+import ./screen { Screen, caption_row, fighting, key_for, length_row }
 
 // Fights the next bout with random taps, and returns it as it was after each tick.
 fn Screen.fight_at_random(edit self, seed: u64) -> List<Bout> {
@@ -53,6 +53,21 @@ test "a bout is won, explained and replayed" {
   expect screen.shows("Slow replay")
   screen.wait(6s)
   expect screen.shows("Space: next bout")
+}
+
+test "README.md's example: Red takes a match to 1 by holding W" {
+  var screen = Screen.new()
+  screen.press("1 ")
+  screen.wait_for(:fight)
+  expect 3.5s <= screen.time_until(:finish, holding: "w") <= 4.5s
+  expect screen.row(caption_row) == "Blue takes a shove and goes over the straw."
+  screen.wait_for(:replay)
+  screen.wait_for(:score)
+  expect screen.announces(:red, "CHAMPION")
+  screen.wait(1980ms)
+  expect not screen.shows("Space")
+  screen.wait(tick)
+  expect screen.shows("Space: new match")
 }
 
 test "Space is no escape from a bout" {
@@ -135,6 +150,24 @@ test "the replay draws what the players saw, however they go on mashing" {
     screen.press("wasdijkl")
     screen.wait(tick * 3)
   }
+}
+
+test "a pause holds the replay still, and Space then resumes it and doesn't skip it" {
+  var screen = Screen.new()
+  screen.win(:red)
+  screen.wait_for(:replay)
+  screen.wait(1s)
+  screen.app.press(:escape)
+  paused = screen.wrestlers()
+  for _ in 0..5 {
+    screen.press("wi1")
+    screen.wait(1s)
+    expect screen.wrestlers() == paused
+  }
+
+  screen.press(" ")
+  expect screen.time_until(:score) == 4.7s
+  expect screen.shows_marks(:red, "●○○", "○○○") and screen.row(length_row) == "First to 3"
 }
 
 test "the replay ends with the loser's fall" {

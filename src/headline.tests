@@ -8,7 +8,7 @@ import ./game
 import ./lettering
 import ./picture { Ink }
 import ./scoreboard
-import ./screen { Screen, after_wins, key_for }
+import ./screen { Screen, after_wins, key_for, pixels_in }
 import ./side { Side }
 
 // The game as each headline first appears, in a match of this length that begins with a dead heat.
@@ -32,20 +32,6 @@ fn at_each_headline(winner: Side, length: game.Length) -> Map<Text, App> {
   screen.app.press(:escape)
   seen["PAUSED"] = screen.app
   seen
-}
-
-// How many of the picture's pixels have this color.
-fn pixels_in(frame: Frame, color: tui.Color) -> Int {
-  frame.runs().sum(row => row.sum(run => {
-    upper = if run.style.color == color { run.text.count("▀") } else { 0 }
-    both = if run.style.background == color {
-      run.text.count("▀") + 2 * run.text.count(" ")
-    } else {
-      0
-    }
-
-    upper + both
-  }))
 }
 
 fn expect_headline(app: App, headline: Str, size: (Int, Int), palette: ColorSupport) {

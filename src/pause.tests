@@ -77,6 +77,32 @@ test "each pause has its own second before Q works" {
   expect screen.app.has_quit
 }
 
+// Does what main does for Ctrl-Z, and comes back five seconds later.
+fn Screen.suspend(edit self) {
+  @app.pause()
+  @elapsed += 5s
+  @app.catch_up(@elapsed)
+}
+
+test "time away after Ctrl-Z doesn't count toward the second that Q waits" {
+  var screen = fighting()
+  screen.suspend()
+  expect screen.shows("Space: go on") and not screen.shows("Q: quit")
+  screen.wait(200ms)
+  screen.press("q")
+  expect not screen.app.has_quit and not screen.shows("Q: quit")
+  screen.wait(1s)
+  expect screen.shows("Q: quit") and screen.if_pressed('q').has_quit
+}
+
+test "Q quits straight after Ctrl-Z if the pause had already had its second" {
+  var screen = fighting()
+  screen.app.press(:escape)
+  screen.wait(1020ms)
+  screen.suspend()
+  expect screen.if_pressed('q').has_quit
+}
+
 test "Q quits just from the title or a second into a pause, and otherwise leaves no trace" (
   seed: u64,
 ) {

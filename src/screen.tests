@@ -1,6 +1,7 @@
 // The helpers for tests that play the game by its keys, with no terminal.
 import colors { ColorSupport }
 import random
+import extra/tui { Frame }
 import ./action { Move, tick }
 import ./app { App }
 import ./commentary
@@ -158,4 +159,18 @@ pub fn Screen.shows_marks(
 
 pub fn Screen.announces(self, side: Side, word: Str) -> Bool {
   commentary.headline(@app.game) is some((text, _)) and text == "{side.title.upper_ascii()} {word}"
+}
+
+// How many of the picture's pixels have this color.
+pub fn pixels_in(frame: Frame, color: tui.Color) -> Int {
+  frame.runs().sum(row => row.sum(run => {
+    upper = if run.style.color == color { run.text.count("▀") } else { 0 }
+    both = if run.style.background == color {
+      run.text.count("▀") + 2 * run.text.count(" ")
+    } else {
+      0
+    }
+
+    upper + both
+  }))
 }

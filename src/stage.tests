@@ -1,7 +1,7 @@
 import extra/tui
 import ./action { Move }
 import ./bout { squared_up, standing }
-import ./screen { fighting }
+import ./screen { fighting, pixels_in }
 
 fn figure_in(bout: Bout, side: Side) -> Figure {
   figure(fighting(0s).app.game, Shot { bout }, side)
@@ -61,6 +61,26 @@ test "an arm is lit through the whole windup of an attack, and only then" {
   }
 
   expect figure_in(bout, side).look == look(side)
+}
+
+test "a white burst shows for a tenth of a second as a shove lands, unless it's sidestepped" {
+  (answer, has_burst) = each(("", true), ("j", true), ("l", false))
+  var screen = fighting(2s), burst_at = List<Duration>()
+  screen.press("w")
+  screen.wait(150ms)
+  screen.press(answer)
+  for _ in 0..20 {
+    screen.wait(action.tick)
+
+    // The starting lines are white too, so this looks only above the ground.
+    var above = tui.Frame.new((160, 28))
+    above.put_frame(0, 0, screen.app.frame((160, 45), :ansi256))
+    if pixels_in(above, Ink.chalk.color(:ansi256)) > 0 {
+      burst_at.push(action.tick * screen.app.game.age)
+    }
+  }
+
+  expect burst_at == if has_burst { [2.32s, 2.34s, 2.36s, 2.38s, 2.4s] } else { [] }
 }
 
 // The leftmost column in which this wrestler's hair is drawn.
