@@ -292,3 +292,74 @@ test "the end of the input ends the game" {
   Stdin.stays_open = false
   expect main() == 130 and Terminal.mode is :normal
 }
+
+// Drawing the screen again
+
+// Runs the program, and returns what it wrote up to the first of these times, from then up to the
+// second, and so on.
+fn output_until(times: [Duration]) -> List<List<u8>> {
+  run_as_written()
+  Stdin.after(times[times.size - 1] + 100ms, "\x03")
+  start = Clock.monotonic()
+  (exit_code, pieces) = tasks.all(
+    () => main(),
+    () => {
+      var pieces = List<List<u8>>()
+      for time in times {
+        _ = tasks.sleep(start + time - Clock.monotonic())
+        pieces.push(copy Stdout.out[pieces.sum(piece => piece.size)..])
+      }
+
+      pieces
+    },
+  )
+
+  expect exit_code == 130
+  pieces
+}
+
+test "a paused game is drawn afresh when the window shrinks, and when it grows back" {
+  // Red wins a bout, and the next is paused.
+  Stdin.after(100ms, " ")
+  for at in 0..40 { Stdin.after(2s + 100ms * at, "w") }
+  for time in [9s, 10s] { Stdin.after(time, " ") }
+  Stdin.after(13s, "\x1b")
+  Terminal.after(15.2s, 40, 16)
+  Terminal.after(15.6s, 80, 24)
+  Signals.after(15.2s, :winch)
+  Signals.after(15.6s, :winch)
+  pieces = output_until([15.1s, 15.5s, 15.9s])
+
+  var pane = tui.Pane.new(80, 24, 0)
+  _ = pane.push(pieces[0])
+  before = pane.frame(0)
+
+  pane.resize(40, 16)
+  _ = pane.push(pieces[1])
+  small = pane.frame(0).text()
+  expect small.contains("PAUSED") and small.contains("Space: go on   Q: quit")
+  expect small.contains("RED  ● ○ ○") and small.contains("○ ○ ○  BLUE")
+  expect small.count("├─────●─────┤") == 2
+
+  pane.resize(80, 24)
+  _ = pane.push(pieces[2])
+  expect pane.frame(0).runs() == before.runs() and not before.text().contains("PAUSED")
+}
+
+test "Ctrl-L draws the whole screen again, and in a pause it's no sidestep" {
+  Stdin.after(100ms, " ")
+  Stdin.after(3s, "\x1b")
+  Stdin.after(5.2s, "\x0c")
+  Stdin.after(5.6s, " ")
+  pieces = output_until([5.1s, 5.5s, 5.8s])
+
+  var before = tui.Pane.new(80, 24, 0), wiped = tui.Pane.new(80, 24, 0)
+  _ = before.push(pieces[0])
+  _ = wiped.push(pieces[1])
+  expect wiped.frame(0).runs() == before.frame(0).runs()
+  expect wiped.frame(0).text().contains("Space: go on")
+
+  _ = wiped.push(pieces[2])
+  resumed = wiped.frame(0).text()
+  expect resumed.contains("Esc: pause") and resumed.count("ready") == 2
+}
