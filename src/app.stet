@@ -36,7 +36,7 @@ pub fn App.press(edit self, key: Key) {
 
   // A player's key is a tap for his own wrestler if the bout is on, and never does anything else.
   claim if keys.promised_tap(key) is some(tap) {
-    if was.scene is :fight and not was.is_paused {
+    if was.scene is :fight and not was.is_paused() {
       @game.bout == was.bout.tapped(tap.side, tap.move) and @game.differs_only_in_bout(was)
     } else {
       identical(@game, was)
@@ -60,15 +60,15 @@ pub fn App.press(edit self, key: Key) {
   }
 
   // Esc only pauses, and in a bout or a pause, Space only resumes.
-  claim if key is :escape { @game.is_paused and @game.differs_only_in_pause(was) }
+  claim if key is :escape { @game.is_paused() and @game.differs_only_in_pause(was) }
 
-  claim if key is :char(' ') and (was.is_paused or was.scene is :crouch | :fight) {
-    not @game.is_paused and @game.differs_only_in_pause(was)
+  claim if key is :char(' ') and (was.is_paused() or was.scene is :crouch | :fight) {
+    not @game.is_paused() and @game.differs_only_in_pause(was)
   }
 
   // No one key both starts and ends a pause, or mashing it would run the bout between dropped taps.
-  claim if was.is_paused and key is not :char(' ') { identical(@game, was) }
-  claim if not was.is_paused and key is not :escape { not @game.is_paused }
+  claim if was.is_paused() and key is not :char(' ') { identical(@game, was) }
+  claim if not was.is_paused() and key is not :escape { not @game.is_paused() }
 
   // No key hurries the fall or the score.
   claim if was.has_unseen_result() {
@@ -88,7 +88,8 @@ pub fn App.press(edit self, key: Key) {
   claim @ticks == old @ticks
 
   // Q quits from the title, or once a pause has lasted a second.
-  spec is_safe_to_quit = was.scene is :title or (was.is_paused and tick * was.pause_age >= 1s)
+  spec is_safe_to_quit =
+    was.scene is :title or (was.pause_age is some(ticks) and tick * ticks >= 1s)
   claim @has_quit == (old @has_quit or (key is :char('q' | 'Q') and is_safe_to_quit))
 
   match key {
@@ -101,7 +102,7 @@ pub fn App.press(edit self, key: Key) {
 }
 
 pub fn App.pause(edit self) {
-  claim @game.is_paused and @game.differs_only_in_pause(old @game)
+  claim @game.is_paused() and @game.differs_only_in_pause(old @game)
 
   @game.pause()
 }

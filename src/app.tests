@@ -32,7 +32,7 @@ test "taps before the charge and during a pause are dropped" {
   screen.wait(tick)
   screen.press(" ")
   expect screen.app.game.scene is :fight
-    and not screen.app.game.is_paused
+    and not screen.app.game.is_paused()
     and screen.app.game.bout == Bout {}
 }
 

@@ -13,7 +13,7 @@ const countdown_seconds = 3
 
 // The announcement in front of the ring, and whose win it announces, if anyone's.
 pub fn headline(state: Game) -> (Text, Side?)? {
-  if state.is_paused { return ("PAUSED", none) }
+  if state.is_paused() { return ("PAUSED", none) }
 
   match (state.scene, state.bout.verdict()) {
     (:title, _) => ("SUMO FOR TWO", none)
@@ -56,7 +56,7 @@ pub fn match_length(state: Game) -> Text {
 
 // What Space would do, or what else is going on.
 pub fn prompt(state: Game) -> Str {
-  if state.is_paused {
+  if state.is_paused() {
     return if state.can_quit() { "Space: go on   Q: quit" } else { "Space: go on" }
   }
 

@@ -22,7 +22,6 @@ fn Input.swapped(self) -> Input {
 spec fn are_mirror_images(one: Game, other: Game) -> Bool {
   other.scene == one.scene
     and other.age == one.age
-    and other.is_paused == one.is_paused
     and other.pause_age == one.pause_age
     and other.wins == Wins { red: one.wins.blue, blue: one.wins.red }
     and other.wins_needed == one.wins_needed

@@ -47,9 +47,8 @@ pub type Game {
   pub readonly scene: Scene = :title,
   // How many ticks the scene has lasted. The score starts over if a new length makes a champion.
   pub readonly age: Size = 0,
-  pub readonly is_paused: Bool = false,
-  // How many ticks the pause has lasted.
-  pub readonly pause_age: Size = 0,
+  // How many ticks the pause has lasted, or none if the game isn't paused.
+  pub readonly pause_age: Size? = none,
   pub readonly wins: Wins = Wins {},
   pub readonly wins_needed: Length = 3,
   pub readonly bout: Bout = Bout {},
@@ -73,9 +72,8 @@ pub type Game {
   claim if @scene is :finish | :replay | :score { @tape.last() == some(@bout) }
   claim @tape.size <= tape_ticks
   // Each pause is timed from its own start, and nothing but time moves that on.
-  claim if not @is_paused { @pause_age == 0 }
   claim every pub method except [tick] {
-    if @is_paused { @pause_age == old @pause_age }
+    if @pause_age is some(ticks) { ticks == ((old @pause_age) else 0) }
   }
   // There's no way out of a bout but to fight it to its end.
   claim every pub method except [tap, tick] {
@@ -102,7 +100,7 @@ pub spec fn Game.differs_only_in_bout(self, other: Game) -> Bool {
 }
 
 pub spec fn Game.differs_only_in_pause(self, other: Game) -> Bool {
-  identical(self, Game { ..other, is_paused: @is_paused, pause_age: @pause_age })
+  identical(self, Game { ..other, pause_age: @pause_age })
 }
 
 pub spec fn Game.differs_only_in_length(self, other: Game) -> Bool {
@@ -117,7 +115,7 @@ pub spec fn Game.differs_only_in_length_and_age(self, other: Game) -> Bool {
 // yet to be seen.
 pub spec fn Game.accepts_length(self, length: Length) -> Bool {
   @scene is :title | :score
-    and not @is_paused
+    and not @is_paused()
     and not (@has_unseen_result() and is_settled(@wins, length) != is_settled(@wins, @wins_needed))
 }
 
@@ -148,7 +146,7 @@ pub fn Game.choose_length(edit self, length: Length) {
     @differs_only_in_length(old self) and @champion() == (old self).champion()
   }
 
-  if @is_paused or @scene is not :title | :score { return }
+  if @is_paused() or @scene is not :title | :score { return }
 
   // The headline that's up must have had its time, and a new champion's time starts now.
   champion = @wins.champion(length)
@@ -162,36 +160,45 @@ pub fn Game.choose_length(edit self, length: Length) {
 
 // Whether `choose_length` is sure to be heeded. While a result makes Space wait, it may not be.
 pub fn Game.can_choose_any_length(self) -> Bool {
-  claim result == (@scene is :title | :score and not @is_paused and not @has_unseen_result())
+  claim result == (@scene is :title | :score and not @is_paused() and not @has_unseen_result())
   claim if result {
     every length: Length { @accepts_length(length) }
   }
 
-  @scene is :title | :score and not @is_paused and @can_proceed()
+  @scene is :title | :score and not @is_paused() and @can_proceed()
 }
 
 // Taps count only while the bout is on, so mashing through a replay starts nothing.
 pub fn Game.tap(edit self, side: Side, move: Move) {
   claim @bout
-    == if @scene is :fight and not @is_paused { (old @bout).tapped(side, move) } else { old @bout }
+    == if @scene is :fight and not @is_paused() {
+      (old @bout).tapped(side, move)
+    } else {
+      old @bout
+    }
+
   claim identical(self, Game { ..old self, bout: @bout })
 
-  if @scene is :fight and not @is_paused { @bout = @bout.tapped(side, move) }
+  if @scene is :fight and not @is_paused() { @bout = @bout.tapped(side, move) }
 }
 
-pub fn Game.pause(edit self) {
-  claim identical(self, Game { ..old self, is_paused: true })
+pub fn Game.is_paused(self) -> Bool { @pause_age is not none }
 
-  @is_paused = true
+pub fn Game.pause(edit self) {
+  claim identical(self, Game { ..old self, pause_age: (old @pause_age) else 0 })
+
+  if not @is_paused() { @pause_age = 0 }
 }
 
 // Q is next to Red's keys, so it mustn't work while anybody could be mashing them. He may take a
 // moment to notice a pause.
-pub fn Game.can_quit(self) -> Bool { @scene is :title or @pause_age >= quit_ticks }
+pub fn Game.can_quit(self) -> Bool {
+  @scene is :title or (@pause_age is some(ticks) and ticks >= quit_ticks)
+}
 
 // Whether `proceed` would do anything.
 pub fn Game.can_proceed(self) -> Bool {
-  @is_paused or match @scene {
+  @is_paused() or match @scene {
     :title | :replay => true
     :crouch | :fight | :finish => false
     :score => @age >= if @champion() is none { score_ticks } else { champion_ticks }
@@ -215,25 +222,22 @@ pub fn Game.proceed(edit self) {
   }
 
   // Ending a pause does nothing else.
-  claim if old @is_paused {
-    identical(self, Game { ..old self, is_paused: false, pause_age: 0 })
-  }
+  claim if (old self).is_paused() { identical(self, Game { ..old self, pause_age: none }) }
 
-  claim not @is_paused
+  claim not @is_paused()
 
-  claim if not old @is_paused and old @scene is :title | :score {
+  claim if not (old self).is_paused() and old @scene is :title | :score {
     (old self).has_unseen_result() or (@scene is :crouch and @age == 0)
   }
 
-  claim if not old @is_paused and old @scene is :replay {
+  claim if not (old self).is_paused() and old @scene is :replay {
     @scene is :score and @age == 0 and @bout == old @bout and @wins == old @wins
   }
 
   if not @can_proceed() { return }
 
-  if @is_paused {
-    @is_paused = false
-    @pause_age = 0
+  if @is_paused() {
+    @pause_age = none
   } else if @scene is :replay {
     @enter(:score)
   } else {
@@ -260,7 +264,7 @@ fn Game.enter(edit self, scene: Scene) {
 
 pub fn Game.tick(edit self) {
   // The bout moves only in a fight, which lasts exactly until there's a verdict.
-  spec is_fighting = old @scene is :fight and not old @is_paused
+  spec is_fighting = old @scene is :fight and not (old self).is_paused()
   claim @bout == if is_fighting { (old @bout).stepped() } else { old @bout }
   claim if is_fighting { (@scene is :fight) == (@bout.verdict() is none) }
 
@@ -275,7 +279,7 @@ pub fn Game.tick(edit self) {
   claim @tape == if is_fighting { (old @tape + [@bout]).last_items(tape_ticks) } else { old @tape }
 
   // The scenes come in order, and each has its whole time.
-  claim if not old @is_paused {
+  claim if not (old self).is_paused() {
     if scene_due(old self, @bout) is some(next) {
       @scene == next and @age == 0
     } else {
@@ -284,14 +288,14 @@ pub fn Game.tick(edit self) {
   }
 
   // In a pause, only the pause gets older. Time never starts or ends one.
-  claim if old @is_paused {
-    identical(self, Game { ..old self, pause_age: old @pause_age + 1 })
+  claim if old @pause_age is some(ticks) {
+    identical(self, Game { ..old self, pause_age: ticks + 1 })
   } else {
-    not @is_paused
+    not @is_paused()
   }
 
-  if @is_paused {
-    @pause_age += 1
+  if @pause_age is some(ticks) {
+    @pause_age = ticks + 1
     return
   }
 

@@ -29,13 +29,13 @@ test "a mashed Esc leaves the game paused until Space, and a tap then counts" {
   for at in 0..presses {
     screen.app.press(:escape)
     if at == presses / 2 { screen.press(brace) }
-    expect screen.app.game.is_paused and screen.app.game.bout == before
+    expect screen.app.game.is_paused() and screen.app.game.bout == before
     screen.wait(1s / 30)
   }
 
   screen.wait(500ms)
   screen.press(" ")
-  expect not screen.app.game.is_paused and screen.app.game.bout == before
+  expect not screen.app.game.is_paused() and screen.app.game.bout == before
   screen.wait(tick)
   expect Side.all.all(player => screen.app.game.bout.wrestler(player).action.stance is :ready)
   screen.press(brace)
@@ -55,7 +55,7 @@ test "a stray Q doesn't end a bout, but it quits from a pause" {
 test "a slip onto Q just after a pause does nothing, then or later" {
   side = each(Side.all)
   var screen = after_slip_onto_q(side)
-  expect not screen.app.has_quit and screen.app.game.is_paused
+  expect not screen.app.has_quit and screen.app.game.is_paused()
   expect screen.shows_marks(side, "○○○", "●○○")
   expect screen.shows("Space: go on") and not screen.shows("Q: quit")
   screen.wait(2s)

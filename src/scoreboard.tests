@@ -137,7 +137,7 @@ fn expect_whole_words(state: Game, columns: Int) {
   rows = text.lines()
   expect rows[0].contains(" RED ") and rows[0].contains(" BLUE")
   expect rows[0].count("●") + rows[0].count("○") == 2 * state.wins_needed
-  offer = if text.contains("Space") and not state.is_paused { " (keys 1-5)" } else { "" }
+  offer = if text.contains("Space") and not state.is_paused() { " (keys 1-5)" } else { "" }
   expect if state.scene is :title | :score {
     rows[22].trim() == "First to {state.wins_needed}{offer}"
   } else {

@@ -45,7 +45,7 @@ test "Space ends a pause over the champion at once, and the pause doesn't count 
   screen.app.press(:escape)
   screen.wait(5s)
   screen.press(" ")
-  expect not screen.app.game.is_paused and screen.shows("RED  ● ● ●")
+  expect not screen.app.game.is_paused() and screen.shows("RED  ● ● ●")
   expect screen.time_until(:crouch, holding: " ") == 1s
 }
 
@@ -56,7 +56,7 @@ test "the top line offers Space exactly while it does something" (seed: u64) {
   while not has_seen_champion or state.champion() is not none {
     var pressed = copy state
     pressed.proceed()
-    works = pressed.scene != state.scene or pressed.is_paused != state.is_paused
+    works = pressed.scene != state.scene or pressed.is_paused() != state.is_paused()
     expect prompt(state).contains("Space") == works
 
     has_seen_champion = has_seen_champion or state.champion() is not none
@@ -101,7 +101,7 @@ test "the screen offers Space, Q and the digits just while they work" (seed: u64
     }
 
     if app.game.scene is :title | :score {
-      offer = if does_space_work and not app.game.is_paused { " (keys 1-5)" } else { "" }
+      offer = if does_space_work and not app.game.is_paused() { " (keys 1-5)" } else { "" }
       expect text.lines()[2].trim() == "First to {app.game.wins_needed}{offer}"
     }
   })
