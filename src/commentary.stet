@@ -48,7 +48,7 @@ fn warning(ring: Ring) -> Text {
 
 // The line under the caption, on the screens where the length can be chosen.
 pub fn match_length(state: Game) -> Text {
-  if state.scene is not :title | :score { return "" }
+  if not state.scene.is_between_bouts() { return "" }
 
   offer = if state.can_choose_any_length() { " (keys 1-5)" } else { "" }
   "First to {state.wins_needed}{offer}"

@@ -36,7 +36,7 @@ test "a match's headlines name the winner of each bout, and then the champion" {
   var state = Game.new(), seen = List<Text>()
   for _ in 0..3000 {
     if headline(state) is some((text, _)) { seen.push_unique(text) }
-    if state.scene is :title | :score { state.proceed() }
+    if state.scene.is_between_bouts() { state.proceed() }
     state.tap(:blue, :shove)
     state.tick()
   }

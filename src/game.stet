@@ -28,6 +28,9 @@ const replay_slowness = 3
 
 pub type Scene = title | crouch | fight | finish | replay | score
 
+// The screens that wait for the players, where a length is chosen and the next bout is started.
+pub fn Scene.is_between_bouts(self) -> Bool { self is :title | :score }
+
 pub data Wins { red: Size = 0, blue: Size = 0 }
 
 pub fn Wins.of(self, side: Side) -> Size {
@@ -112,7 +115,7 @@ pub spec fn Game.differs_only_in_length_and_age(self, other: Game) -> Bool {
 }
 
 // A length is taken between bouts, unless it would make or unmake a champion over a result that has
-// yet to be seen.
+// yet to be seen. This spells out the scenes, so that it checks `is_between_bouts` too.
 pub spec fn Game.accepts_length(self, length: Length) -> Bool {
   @scene is :title | :score
     and not @is_paused()
@@ -146,12 +149,12 @@ pub fn Game.choose_length(edit self, length: Length) {
     @differs_only_in_length(old self) and @champion() == (old self).champion()
   }
 
-  if @is_paused() or @scene is not :title | :score { return }
+  if @is_paused() or not @scene.is_between_bouts() { return }
 
   // The headline that's up must have had its time, and a new champion's time starts now.
   champion = @wins.champion(length)
   if champion != @champion() {
-    if not @can_proceed() { return }
+    if @is_holding_result() { return }
     if champion is not none { @age = 0 }
   }
 
@@ -160,12 +163,12 @@ pub fn Game.choose_length(edit self, length: Length) {
 
 // Whether `choose_length` is sure to be heeded. While a result makes Space wait, it may not be.
 pub fn Game.can_choose_any_length(self) -> Bool {
-  claim result == (@scene is :title | :score and not @is_paused() and not @has_unseen_result())
+  claim result == (@scene.is_between_bouts() and not @is_paused() and not @has_unseen_result())
   claim if result {
     every length: Length { @accepts_length(length) }
   }
 
-  @scene is :title | :score and not @is_paused() and @can_proceed()
+  @scene.is_between_bouts() and not @is_paused() and not @is_holding_result()
 }
 
 // Taps count only while the bout is on, so mashing through a replay starts nothing.
@@ -196,13 +199,20 @@ pub fn Game.can_quit(self) -> Bool {
   @scene is :title or (@pause_age is some(ticks) and ticks >= quit_ticks)
 }
 
+// Whether the fall or the score has yet to have the time that it needs to be seen.
+fn Game.is_holding_result(self) -> Bool {
+  claim result == @has_unseen_result()
+
+  match @scene {
+    :finish => true
+    :score => @age < if @champion() is none { score_ticks } else { champion_ticks }
+    :title | :crouch | :fight | :replay => false
+  }
+}
+
 // Whether `proceed` would do anything.
 pub fn Game.can_proceed(self) -> Bool {
-  @is_paused() or match @scene {
-    :title | :replay => true
-    :crouch | :fight | :finish => false
-    :score => @age >= if @champion() is none { score_ticks } else { champion_ticks }
-  }
+  @is_paused() or @scene is :replay or (@scene.is_between_bouts() and not @is_holding_result())
 }
 
 // Ends a pause, or moves on from a scene that's waiting or may be skipped.
@@ -226,7 +236,7 @@ pub fn Game.proceed(edit self) {
 
   claim not @is_paused()
 
-  claim if not (old self).is_paused() and old @scene is :title | :score {
+  claim if not (old self).is_paused() and (old @scene).is_between_bouts() {
     (old self).has_unseen_result() or (@scene is :crouch and @age == 0)
   }
 

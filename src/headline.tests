@@ -20,7 +20,7 @@ fn at_each_headline(winner: Side, length: game.Length) -> Map<Text, App> {
       seen[text] = screen.app
     }
 
-    if screen.app.game.scene is :title | :score { screen.press(" ") }
+    if screen.app.game.scene.is_between_bouts() { screen.press(" ") }
     if screen.app.game.bout.ring.is_refought or screen.app.game.wins.of(winner) > 0 {
       screen.press(key_for(winner, :shove))
     }

@@ -117,7 +117,7 @@ test "from 40 columns up, no words are cut off and the lists of keys don't touch
       for columns in 40..=90 { expect_whole_words(state, columns) }
     }
 
-    if state.scene is :title | :score and state.age == 200 { state.proceed() }
+    if state.scene.is_between_bouts() and state.age == 200 { state.proceed() }
     if state.wins.red > 0 or (state.bout.ring.is_refought and state.age == 100) {
       state.tap(:red, :shove)
     }
