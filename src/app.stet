@@ -4,6 +4,7 @@ import colors { ColorSupport }
 import extra/tui { Frame, Key }
 import ./action { tick }
 import ./game { Game }
+import ./headline
 import ./keys
 import ./picture { Picture }
 import ./scoreboard
@@ -107,12 +108,21 @@ pub fn App.pause(edit self) {
   @game.pause()
 }
 
+// Each layer goes over those before it.
 pub fn App.frame(self, size: (Int, Int), palette: ColorSupport) -> Frame {
   var frame = Frame.new(size)
   rows = max(frame.rows - scoreboard.rows_above - scoreboard.rows_below, 0)
+  news = headline.fitted(@game, frame.columns, rows)
+
   var scene = Picture.new(frame.columns, rows)
   stage.draw(edit scene, @game)
+  if news is some(:large(letters, zoom, ink)) { scene.paint_letters(letters, zoom, ink) }
   scene.show(edit frame, scoreboard.rows_above, palette)
+
+  if news is some(:plain(text, ink)) {
+    scoreboard.draw_headline(edit frame, text, ink.on_plate(palette))
+  }
+
   scoreboard.draw(edit frame, @game)
   frame
 }

@@ -1,15 +1,9 @@
-// A headline is in large letters where they fit, and in plain text where they don't.
 import colors { ColorSupport }
 import extra/tui { Frame }
 import ./action { tick }
 import ./app { App }
-import ./commentary
-import ./game
-import ./lettering
-import ./picture { Ink }
 import ./scoreboard
 import ./screen { Screen, after_wins, key_for, pixels_in }
-import ./side { Side }
 
 // The game as each headline first appears, in a match of this length that begins with a dead heat.
 fn at_each_headline(winner: Side, length: game.Length) -> Map<Text, App> {
@@ -58,6 +52,10 @@ fn expect_headline(app: App, headline: Str, size: (Int, Int), palette: ColorSupp
   for at, line in words_text.lines() {
     expect line.split_text("  ").all(piece => text.lines()[at].contains(piece.trim()))
   }
+}
+
+test "each player's headlines are in his own color" {
+  expect ink_for(Side.red) == :red_letters and ink_for(Side.blue) == :blue_letters
 }
 
 test "the smallest screen says who won the bout, or who's champion once the match is shortened" {

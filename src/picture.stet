@@ -4,7 +4,6 @@
 import colors { ColorSupport }
 import vectors { Vec2, vec2 }
 import extra/tui { Color, Frame, Style }
-import ./lettering
 
 pub type Point = Vec2<F64>
 
@@ -54,8 +53,6 @@ pub type Picture {
   // The middle of the ring, in pixels from the top left.
   origin: Point,
   pixels: List<Ink>,
-  // An announcement whose large letters don't fit, to be shown as text.
-  label: (Text, Ink)? = none,
 }
 
 pub fn Picture.new(columns: Size, rows: Size) -> Picture {
@@ -120,15 +117,8 @@ pub fn is_in_oval(point: Point, radii: Point) -> Bool {
   radii.x > 0.0 and vec2(point.x / radii.x, point.y / radii.y).length_squared() <= 1.0
 }
 
-// Writes large capitals across the bottom, on a dark plate. If they don't fit, it's plain text.
-pub fn Picture.announce(edit self, text: Str, ink: Ink) {
-  rows = lettering.rows(text)
-  zoom = min(max(@height / 48, 1), @width / rows[0].size)
-  if zoom == 0 or rows.size * zoom * 4 > @height {
-    @label = (" {text} ", ink)
-    return
-  }
-
+// Paints rows of large letters across the bottom, on a dark plate. They have to fit at this zoom.
+pub fn Picture.paint_letters(edit self, rows: [Text], zoom: Int, ink: Ink) {
   left = (@width - rows[0].size * zoom) / 2
   top = @height - rows.size * zoom
   for row in 0..rows.size * zoom {
@@ -151,12 +141,6 @@ pub fn Picture.show(self, edit frame: Frame, top: Int, palette: ColorSupport) {
       frame.put(column, top + row, glyph, style)
     }
   }
-
-  if @label is some((text, ink)) and text.size <= @width and @height > 0 {
-    // It's colored as the top of a large letter is, on the plate.
-    (_, style) = cell(ink, :plate, palette)
-    frame.put((@width - text.size) / 2, top + @height / 2 - 1, text, style)
-  }
 }
 
 fn cell(upper: Ink, lower: Ink, palette: ColorSupport) -> (Str, Style) {
@@ -177,6 +161,9 @@ table silhouette(upper: Bool, lower: Bool) -> Str {
 pub fn Ink.color(self, palette: ColorSupport) -> Color {
   if palette is :ansi16 { @basic } else { :numbered(@numbered) }
 }
+
+// The style for text that stands in for large letters of this ink.
+pub fn Ink.on_plate(self, palette: ColorSupport) -> Style { cell(self, :plate, palette).1 }
 
 test "a disc in the middle is round, and one off the edge is cut off" {
   var picture = Picture.new(12, 3), frame = Frame.new((12, 3))

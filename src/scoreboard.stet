@@ -60,6 +60,14 @@ pub fn draw(edit frame: Frame, state: Game) {
   }
 }
 
+// A headline that has no room for large letters goes on the picture's bottom row, if it fits there.
+pub fn draw_headline(edit frame: Frame, text: Str, style: Style) {
+  padded = " {text} "
+  if frame.rows > rows_above + rows_below and padded.size <= frame.columns {
+    put_centred(edit frame, frame.rows - rows_below - 1, padded, style)
+  }
+}
+
 fn put_centred(edit frame: Frame, row: Int, text: Str, style: Style) {
   frame.put(max((frame.columns - text.char_count()) / 2, 0), row, text, style)
 }

@@ -2,10 +2,9 @@
 import vectors { vec2 }
 import ./arena
 import ./bout { Bout }
-import ./commentary
 import ./figure { Figure, Look }
 import ./game { Game, Shot }
-import ./picture { Ink, Picture }
+import ./picture { Picture }
 import ./pose { Pose }
 import ./ring { Ring }
 import ./side { Side }
@@ -40,14 +39,6 @@ pub fn draw(edit picture: Picture, state: Game) {
   if shot.tumble == 0 and (has_just_hit(shot.bout.red) or has_just_hit(shot.bout.blue)) {
     draw_impact(edit picture, middle)
   }
-
-  if commentary.headline(state) is some((text, winner)) { picture.announce(text, letters(winner)) }
-}
-
-table letters(winner: Side?) -> Ink {
-  some(:red)  => :red_letters
-  some(:blue) => :blue_letters
-  none        => :spark
 }
 
 // The figures come farthest first.

@@ -1,6 +1,7 @@
 import extra/tui
 import ./action { Move }
 import ./bout { squared_up, standing }
+import ./picture { Ink }
 import ./screen { fighting, pixels_in }
 
 fn figure_in(bout: Bout, side: Side) -> Figure {
@@ -119,7 +120,6 @@ test "the loser lands the way that he was going, and the winner stays up" {
   expect last_pose(standing(0), Ring {}).hand == pose.triumph.hand
 }
 
-test "each player's belt and announcements are in his own color" {
-  expect figure_in(Bout {}, :red).look.belt == :red and letters(Side.red) == :red_letters
-  expect figure_in(Bout {}, :blue).look.belt == :blue and letters(Side.blue) == :blue_letters
+test "each player's belt is in his own color" {
+  expect figure_in(Bout {}, :red).look.belt == :red and figure_in(Bout {}, :blue).look.belt == :blue
 }
