@@ -111,15 +111,15 @@ pub fn App.pause(edit self) {
 // Each layer goes over those before it.
 pub fn App.frame(self, size: (Int, Int), palette: ColorSupport) -> Frame {
   var frame = Frame.new(size)
-  rows = max(frame.rows - scoreboard.rows_above - scoreboard.rows_below, 0)
-  news = headline.fitted(@game, frame.columns, rows)
+  layout = scoreboard.Layout.of(frame)
+  banner = headline.fitted(@game, frame.columns, layout.picture_rows)
 
-  var scene = Picture.new(frame.columns, rows)
+  var scene = Picture.new(frame.columns, layout.picture_rows)
   stage.draw(edit scene, @game)
-  if news is some(:large(letters, zoom, ink)) { scene.paint_letters(letters, zoom, ink) }
-  scene.show(edit frame, scoreboard.rows_above, palette)
+  if banner is some(:large(letters, zoom, ink)) { scene.paint_letters(letters, zoom, ink) }
+  scene.show(edit frame, layout.picture, palette)
 
-  if news is some(:plain(text, ink)) {
+  if banner is some(:plain(text, ink)) {
     scoreboard.draw_headline(edit frame, text, ink.on_plate(palette))
   }
 

@@ -9,8 +9,31 @@ import ./side { Side }
 import ./stage
 import ./wrestler
 
-pub const rows_above = 1
-pub const rows_below = 3
+// What goes on each row of the screen, from the top down.
+pub data Layout {
+  // The names and their marks, with the prompt between them.
+  scores: Int,
+  // The picture's first row and its height, which is 0 if the text leaves it no room.
+  picture: Int,
+  picture_rows: Size,
+  // The caption, and at the ends the winded marks if the screen is roomy.
+  caption: Int,
+  // The meters in a fight or a replay, and the match's length between bouts.
+  meters: Int,
+  keys: Int,
+}
+
+pub fn Layout.of(frame: Frame) -> Layout {
+  (picture, caption) = (1, frame.rows - 3)
+  Layout {
+    scores: 0,
+    picture,
+    picture_rows: max(caption - picture, 0),
+    caption,
+    meters: caption + 1,
+    keys: caption + 2,
+  }
+}
 
 // Below this width the two players' words wouldn't fit side by side, so they're shortened.
 const roomy_columns = 80
@@ -35,36 +58,57 @@ table color(side: Side) -> tui.Color {
 }
 
 pub fn draw(edit frame: Frame, state: Game) {
-  shown = state.shot().bout
-  is_roomy = frame.columns >= roomy_columns
-  key_margin = if frame.columns < cramped_columns { 0 } else { 1 }
+  (layout, shown) = (Layout.of(frame), state.shot().bout)
+  draw_prompt(edit frame, layout, state)
+  put_centred(edit frame, layout.caption, commentary.caption(state, frame.columns), Style {
+    bold: true,
+  })
 
-  // A prompt that the scores would cut off goes under them, over the top of the picture.
-  (prompt, caption) = (commentary.prompt(state), commentary.caption(state, frame.columns))
-  score_columns = name_columns + mark_columns * state.wins_needed
-  prompt_row = if prompt.size + 2 * score_columns <= frame.columns { 0 } else { rows_above }
-  put_centred(edit frame, prompt_row, prompt, Style { bold: state.scene is not :fight })
-  put_centred(edit frame, frame.rows - 3, caption, Style { bold: true })
-  put_centred(edit frame, frame.rows - 2, commentary.match_length(state), Style {})
+  put_centred(edit frame, layout.meters, commentary.match_length(state), Style {})
   for side in Side.all {
-    action = shown.wrestler(side).action
-    put_at_end(edit frame, 0, side, score(side, state.wins.of(side), state.wins_needed))
-    put_at_end(edit frame, frame.rows - 1, side, key_list(side, action, is_roomy), key_margin)
-    if state.scene is :fight | :replay {
-      // The winded mark goes beside the meter, or right above it if his status is beside it.
-      marks = winded(action, frame.columns)
-      words = if is_roomy { status(action) } else { marks }
-      put_at_end(edit frame, frame.rows - 2, side, [balance_meter(shown, side)] + words)
-      if is_roomy { put_at_end(edit frame, frame.rows - 3, side, marks) }
-    }
+    put_at_end(edit frame, layout.scores, side, score(side, state.wins.of(side), state.wins_needed))
+    draw_keys(edit frame, layout, shown, side)
+    if state.scene is :fight | :replay { draw_condition(edit frame, layout, shown, side) }
   }
 }
 
 // A headline that has no room for large letters goes on the picture's bottom row, if it fits there.
 pub fn draw_headline(edit frame: Frame, text: Str, style: Style) {
-  padded = " {text} "
-  if frame.rows > rows_above + rows_below and padded.size <= frame.columns {
-    put_centred(edit frame, frame.rows - rows_below - 1, padded, style)
+  (layout, padded) = (Layout.of(frame), " {text} ")
+  if layout.picture_rows > 0 and padded.size <= frame.columns {
+    put_centred(edit frame, layout.picture + layout.picture_rows - 1, padded, style)
+  }
+}
+
+// A prompt that the scores would cut off goes under them, over the top of the picture.
+fn draw_prompt(edit frame: Frame, layout: Layout, state: Game) {
+  prompt = commentary.prompt(state)
+  score_columns = name_columns + mark_columns * state.wins_needed
+  row = if prompt.size + 2 * score_columns <= frame.columns {
+    layout.scores
+  } else {
+    layout.picture
+  }
+
+  put_centred(edit frame, row, prompt, Style { bold: state.scene is not :fight })
+}
+
+fn draw_keys(edit frame: Frame, layout: Layout, bout: Bout, side: Side) {
+  list = key_list(side, bout.wrestler(side).action, frame.columns >= roomy_columns)
+  margin = if frame.columns < cramped_columns { 0 } else { 1 }
+  put_at_end(edit frame, layout.keys, side, list, margin)
+}
+
+// A man's balance, and whether he's winded. A roomy screen also says what he's doing, beside the
+// meter, which puts the winded mark right above it.
+fn draw_condition(edit frame: Frame, layout: Layout, bout: Bout, side: Side) {
+  action = bout.wrestler(side).action
+  (meter, mark) = (balance_meter(bout, side), winded(action, frame.columns))
+  if frame.columns >= roomy_columns {
+    put_at_end(edit frame, layout.meters, side, [meter] + status(action))
+    put_at_end(edit frame, layout.caption, side, mark)
+  } else {
+    put_at_end(edit frame, layout.meters, side, [meter] + mark)
   }
 }
 
