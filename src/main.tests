@@ -13,6 +13,51 @@ with Env = FakeEnv.new(),
   Stdout, Console = FakeStdout.new(),
   Terminal = FakeTerminal.new()
 
+// What the terminal showed just before the program left its screen for good. Ctrl-Z leaves it too.
+fn last_screen() -> Text {
+  output = Stdout.out.utf8_lossy()
+  visits = output.split_text("\x1b[?1049l").list()
+  var pane = tui.Pane.new(80, 24, 0)
+  _ = pane.push(visits[visits.size - 2].bytes)
+  pane.frame(0).text()
+}
+
+// Types these 5 ms apart during the opening charge, when a move has to wait, and returns the
+// screen.
+fn screen_after(strokes: [Text]) -> Text {
+  run_as_written()
+  Stdin.after(100ms, " ")
+  for at, stroke in strokes { Stdin.after(1740ms + 5ms * at, stroke) }
+  Stdin.after(1880ms, "\x03")
+  expect main() == 130
+  last_screen()
+}
+
+// Runs the program, and returns what it wrote up to the first of these times, from then up to the
+// second, and so on.
+fn output_until(times: [Duration]) -> List<List<u8>> {
+  run_as_written()
+  Stdin.after(times[times.size - 1] + 100ms, "\x03")
+  start = Clock.monotonic()
+  (exit_code, pieces) = tasks.all(
+    () => main(),
+    () => {
+      var pieces = List<List<u8>>()
+      for time in times {
+        _ = tasks.sleep(start + time - Clock.monotonic())
+        pieces.push(copy Stdout.out[pieces.sum(piece => piece.size)..])
+      }
+
+      pieces
+    },
+  )
+
+  expect exit_code == 130
+  pieces
+}
+
+// Starting and stopping
+
 test "q quits, and the terminal is put back" {
   // If the q were lost, the program would rightly keep running.
   run_as_written()
@@ -40,14 +85,13 @@ test "it says so if there's no terminal" {
   expect main() == 1 and Log.lines.any(line => line.contains("can't use the terminal"))
 }
 
-// What the terminal showed just before the program left its screen for good. Ctrl-Z leaves it too.
-fn last_screen() -> Text {
-  output = Stdout.out.utf8_lossy()
-  visits = output.split_text("\x1b[?1049l").list()
-  var pane = tui.Pane.new(80, 24, 0)
-  _ = pane.push(visits[visits.size - 2].bytes)
-  pane.frame(0).text()
+test "the end of the input ends the game" {
+  run_as_written()
+  Stdin.stays_open = false
+  expect main() == 130 and Terminal.mode is :normal
 }
+
+// Turning bytes into keys
 
 test "a tap in the middle of the other player's flood of keys is acted on at once" {
   run_as_written()
@@ -72,17 +116,6 @@ test "each arrow is one move for Blue, however the terminal sends it" {
   Stdin.after(1840ms, "\x03")
   expect main() == 130
   expect last_screen().contains("next {move} charging") and last_screen().count("next") == 1
-}
-
-// Types these 5 ms apart during the opening charge, when a move has to wait, and returns the
-// screen.
-fn screen_after(strokes: [Text]) -> Text {
-  run_as_written()
-  Stdin.after(100ms, " ")
-  for at, stroke in strokes { Stdin.after(1740ms + 5ms * at, stroke) }
-  Stdin.after(1880ms, "\x03")
-  expect main() == 130
-  last_screen()
 }
 
 test "Blue's letters count while Red holds Ctrl" {
@@ -130,6 +163,17 @@ test "keys that look like the start of a sequence don't take the next tap" {
   (first, second) =
     each(("x", "\x1b["), ("x", "\x1bO"), ("\x1b]", "1"), ("\x1b[", "M"), ("\x1b]", "["))
   expect screen_after([first, second, "w"]).contains("charging   next shove")
+}
+
+test "a digit chooses the length, and those inside another key's bytes don't" {
+  run_as_written()
+  Stdin.after(100ms, each("4", "\x1b4", "\x1b[52;5u"))
+  other_key = each("\x1b[1;5A", "\x1b[105;5u", "\x1b[15~")
+  at = each(1..other_key.size)
+  Stdin.after(300ms, other_key[..at])
+  Stdin.after(330ms, other_key[at..])
+  Stdin.after(500ms, "\x03")
+  expect main() == 130 and last_screen().contains("First to 4 (keys 1-5)")
 }
 
 table Held     | has_ctrl: Bool | has_alt: Bool {
@@ -207,6 +251,8 @@ test "a tap counts, whatever the other player mashes or holds around it" (
   expect screen.contains(waiting) and screen.contains("Esc: pause")
 }
 
+// Pausing
+
 test "Esc pauses, with or without a key right behind it" {
   run_as_written()
   Stdin.after(100ms, " ")
@@ -276,47 +322,7 @@ test "Ctrl-Z comes back paused, whatever was typed just before or after it" {
   expect main() == 130 and last_screen().contains("Space: go on")
 }
 
-test "a digit chooses the length, and those inside another key's bytes don't" {
-  run_as_written()
-  Stdin.after(100ms, each("4", "\x1b4", "\x1b[52;5u"))
-  other_key = each("\x1b[1;5A", "\x1b[105;5u", "\x1b[15~")
-  at = each(1..other_key.size)
-  Stdin.after(300ms, other_key[..at])
-  Stdin.after(330ms, other_key[at..])
-  Stdin.after(500ms, "\x03")
-  expect main() == 130 and last_screen().contains("First to 4 (keys 1-5)")
-}
-
-test "the end of the input ends the game" {
-  run_as_written()
-  Stdin.stays_open = false
-  expect main() == 130 and Terminal.mode is :normal
-}
-
 // Drawing the screen again
-
-// Runs the program, and returns what it wrote up to the first of these times, from then up to the
-// second, and so on.
-fn output_until(times: [Duration]) -> List<List<u8>> {
-  run_as_written()
-  Stdin.after(times[times.size - 1] + 100ms, "\x03")
-  start = Clock.monotonic()
-  (exit_code, pieces) = tasks.all(
-    () => main(),
-    () => {
-      var pieces = List<List<u8>>()
-      for time in times {
-        _ = tasks.sleep(start + time - Clock.monotonic())
-        pieces.push(copy Stdout.out[pieces.sum(piece => piece.size)..])
-      }
-
-      pieces
-    },
-  )
-
-  expect exit_code == 130
-  pieces
-}
 
 test "a paused game is drawn afresh when the window shrinks, and when it grows back" {
   // Red wins a bout, and the next is paused.
