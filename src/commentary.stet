@@ -9,6 +9,10 @@ import ./wrestler { Blow, Wrestler }
 const advice = "Brace or sidestep a shove. Pull a man who leans in. Shove one who pulls."
 const short_advice = "Shove beats pull beats brace beats shove"
 
+// How long the referee's call is up, from the start of the charge. It's gone before the wrestlers
+// are free to move, so that it covers none of the fighting.
+const call_ticks = 28
+
 const countdown_seconds = 3
 
 // The announcement in front of the ring, and whose win it announces, if anyone's.
@@ -18,7 +22,7 @@ pub fn headline(state: Game) -> (Text, Side?)? {
   match (state.scene, state.bout.verdict()) {
     (:title, _) => ("SUMO FOR TWO", none)
     (:crouch, _) if state.age >= game.crouch_ticks / 2 => ("READY", none)
-    (:fight, _) if state.age < action.rebound_ticks => ("HAKKEYOI!", none)
+    (:fight, _) if state.age < call_ticks => ("HAKKEYOI!", none)
     (:replay, _) => ("REPLAY", none)
     (:score, _) if state.champion() is some(side) => ("{side.title.upper_ascii()} CHAMPION", side)
     (:finish | :score, some(:won(side))) => ("{side.title.upper_ascii()} WINS", side)

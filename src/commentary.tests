@@ -2,8 +2,53 @@ import random
 import ./action { Move }
 import ./bout { random_taps, squared_up }
 import ./clash
-import ./screen { Screen }
+import ./screen { Screen, fighting }
 import ./stage
+
+// Headlines
+
+test "a match's headlines name the winner of each bout, and then the champion" {
+  var state = Game.new(), seen = List<Text>()
+  for _ in 0..3000 {
+    if headline(state) is some((text, _)) { seen.push_unique(text) }
+    if state.scene.is_between_bouts() { state.proceed() }
+    state.tap(:blue, :shove)
+    state.tick()
+  }
+
+  expect seen == ["SUMO FOR TWO", "READY", "HAKKEYOI!", "BLUE WINS", "REPLAY", "BLUE CHAMPION"]
+}
+
+test "the referee's call is up for 560 ms, and is gone before the wrestlers are free" {
+  expect headline(fighting(540ms).app.game) == ("HAKKEYOI!", none)
+
+  state = fighting(560ms).app.game
+  expect headline(state) is none and state.bout.red.action.is_helpless()
+}
+
+test "either winner is announced by his own name, and then offered a new match" {
+  (winner, name) = each((Side.red, "RED"), (Side.blue, "BLUE"))
+  var screen = Screen.new()
+  for _ in 0..3 {
+    screen.win(winner)
+    expect headline(screen.app.game) == ("{name} WINS", winner)
+    screen.wait_for(:score, holding: " ")
+  }
+
+  expect headline(screen.app.game) == ("{name} CHAMPION", winner)
+  screen.wait(2s)
+  expect prompt(screen.app.game).starts_with("Space: new match")
+}
+
+// The countdown
+
+test "each number of the countdown is up for a second, and the last ends as the straw moves" {
+  countdown = [3, 2, 1].flat_map(number => List.filled(50, "The ring closes in {number}"))
+  expect List.filled_by(752, age => warning(Ring { age }))
+    == List<Text>.filled(601, "") + countdown + ["The ring is closing!"]
+}
+
+// How a bout ended
 
 // How this bout ends, with these taps at these times on its clock and no others.
 fn ending_of(start: Bout, taps: [(Duration, Side, Move)]) -> Text {
@@ -32,37 +77,11 @@ test "the caption says how the bout was lost" {
     == expected
 }
 
-test "a match's headlines name the winner of each bout, and then the champion" {
-  var state = Game.new(), seen = List<Text>()
-  for _ in 0..3000 {
-    if headline(state) is some((text, _)) { seen.push_unique(text) }
-    if state.scene.is_between_bouts() { state.proceed() }
-    state.tap(:blue, :shove)
-    state.tick()
-  }
-
-  expect seen == ["SUMO FOR TWO", "READY", "HAKKEYOI!", "BLUE WINS", "REPLAY", "BLUE CHAMPION"]
-}
-
 test "the caption says when a man brought it on himself" {
   overreached = Wrestler { lean: 1000, forward_blow: :made(:missed_shove) }
   expect ending(Bout { blue: overreached }) == "Blue overreaches and falls on his face."
   backed_out = Wrestler { position: -2300, backward_blow: :made(:pull(220)) }
   expect ending(Bout { red: backed_out }) == "Red pulls once too often and goes over the straw."
-}
-
-test "either winner is announced by his own name, and then offered a new match" {
-  (winner, name) = each((Side.red, "RED"), (Side.blue, "BLUE"))
-  var screen = Screen.new()
-  for _ in 0..3 {
-    screen.win(winner)
-    expect headline(screen.app.game) == ("{name} WINS", winner)
-    screen.wait_for(:score, holding: " ")
-  }
-
-  expect headline(screen.app.game) == ("{name} CHAMPION", winner)
-  screen.wait(2s)
-  expect prompt(screen.app.game).starts_with("Space: new match")
 }
 
 test "the caption doesn't blame a late blow that went the other way" {
@@ -142,12 +161,6 @@ test "the ring catches a man who stands still, and not one who's still sliding f
   expect ending_of(Bout {}, [(21s, winner, :shove)])
     == "{loser.title} takes a shove and goes over the straw."
   expect ending_of(Bout {}, []) == "They went together, so nobody scores."
-}
-
-test "each number of the countdown is up for a second, and the last ends as the straw moves" {
-  countdown = [3, 2, 1].flat_map(number => List.filled(50, "The ring closes in {number}"))
-  expect List.filled_by(752, age => warning(Ring { age }))
-    == List<Text>.filled(601, "") + countdown + ["The ring is closing!"]
 }
 
 test "every way to lose has a caption that fits in 40 columns" (blow: Blow?) {

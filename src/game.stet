@@ -4,7 +4,7 @@ import ./bout { Bout, is_standing_in_ring }
 import ./ring { Ring }
 import ./side { Side }
 
-part fairness
+part game_proofs
 
 // How many wins take a match.
 pub type Length = Int where 1 <= it <= 5

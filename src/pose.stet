@@ -88,7 +88,7 @@ const running = Pose {
   back_foot: vec2(-0.65, 0.35),
 }
 
-const winded = Pose { hip: vec2(-0.08, 0.62), tilt: 0.25, hand: vec2(0.22, 0.45) }
+const recovering = Pose { hip: vec2(-0.08, 0.62), tilt: 0.25, hand: vec2(0.22, 0.45) }
 
 // Each windup has its own outline, so that a player can read it at a glance.
 table wound_up(move: Move) -> Pose {
@@ -126,10 +126,10 @@ pub fn in_action(man: Wrestler) -> Pose {
     :windup(move) => guard.toward(wound_up(move), done * 2.0)
     :active(move) => wound_up(move).toward(delivered(move), F64(man.action.age + 1) / 2.0)
     :recovery(move) =>
-      delivered(move).toward(winded, done * 2.5 - 0.5).toward(guard, done * 5.0 - 4.0)
+      delivered(move).toward(recovering, done * 2.5 - 0.5).toward(guard, done * 5.0 - 4.0)
     :charge => crouch.toward(charging, done * 2.0)
     :rebound => charging.toward(reeling, done * 4.0 - 0.5).toward(guard, done * 3.0 - 2.0)
-    :stumble => running.stepping(man.position).toward(winded, done * 3.0 - 2.0)
+    :stumble => running.stepping(man.position).toward(recovering, done * 3.0 - 2.0)
   }
 }
 

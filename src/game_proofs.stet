@@ -1,5 +1,5 @@
-// Proofs about a whole sitting, chiefly that neither side is favoured. None of this runs in the
-// game.
+// What's proved about a whole sitting: that neither side is favoured, and that a match is to three
+// unless another length is chosen. None of this runs in the game.
 part of game
 
 // Everything that can happen to a game.
