@@ -20,11 +20,11 @@ There are no open questions.
 ### A bout
 - The opening charge is automatic and even. Taps during the crouch or a pause are dropped, and one during the charge is the first move after it.
 - A dead heat means losing within the same tick of 20 ms, even if one man is further out.
-- A brace or a sidestep stops one shove, and its recovery then starts at once. A sidestep also makes a pull miss.
+- A brace or a sidestep stops one shove, and its recovery then starts at once. A man who sidesteps a shove is neither driven back nor tipped by it, and a sidestep also makes a pull miss.
 - Any shove winds a man, from the tick when it comes out of its windup, whether it lands, misses or is stopped. Nothing else does. His breath comes back at any tick but those of a shove's windup.
 - A sidestepped man runs half a metre further for each earlier shove since he last had his breath.
 - A pull from a man who's far back on his heels may be too weak to tip the other forward, but never tips him backward.
-- Two men who overlap each give half the ground, unless one is stumbling, and the one with room gives what the other can't. Ground that a man is still going to slide over doesn't count as room. Once the ring has begun to close, nor does the 250 mm inside the straw. Two men who have no room stay overlapped.
+- Two men who overlap each give half the ground, unless one is stumbling, and the one with room gives what the other can't. Ground that a man is still going to slide over doesn't count as room. Once the ring has begun to close, nor does the 250 mm inside the straw. Two men who have no room stay overlapped, and making room never saves a man who's out.
 - A stumble can leave the wrestlers at each other's ends. Their keys and their parts of the scoreboard stay where they were.
 
 ### The straw
